@@ -1,0 +1,15 @@
+# Notes
+
+## Open questions about the spec
+- **Which cron?** Crons disagree on whether a day field such as `*/2` counts as restricted, and Vixie cron's answer allows a trick that gives Friday the 13th. The lines use only what they agree on, so there's no `L`, no `#` and no such trick, and a schedule that needs one is refused.
+- **Which clock?** The spec names no time zone. Times are readings of the clock that cron runs by, and every day has 1,440 minutes. What happens when that clock changes for daylight saving is up to the cron.
+- **Is a schedule that never fires a mistake?** February 30 gives an empty list and not a refusal, since no lines fire at exactly those times.
+- **How small is "small"?** Compatible lines are merged, but there's no promise that the result is the smallest possible.
+
+## Rules that must always hold
+1. My job runs at every minute that I asked for, and at no other.
+2. My job never starts twice in the same minute.
+3. If cron can't express my schedule, I get a refusal and never something close to it.
+4. If cron can express my schedule, I'm not refused, and the reason that I'm given for a refusal is true.
+5. A line means the same in any cron that has ranges and steps.
+6. I'm never given two lines that differ in only one field, where one line would do.
