@@ -1,0 +1,42 @@
+// A set of the values that one cron field lists, each from 0 to 63.
+
+pub type Value = Int where 0 <= it <= 63
+
+pub data Values { bits: u64 = 0 }
+
+pub fn Values.only(value: Value) -> Values { Values { bits: u64(1) << value } }
+
+pub fn Values.of(values: [Value]) -> Values {
+  var set = Values {}
+  for value in values { set = set.union(Values.only(value)) }
+  set
+}
+
+// Returns the values from `first` to `last`, including both.
+pub fn Values.range(first: Value, last: Value) -> Values {
+  Values { bits: (u64.max_value() <<% first) & (u64.max_value() >> (63 - last)) }
+}
+
+pub fn Values.has(self, value: Int) -> Bool { 0 <= value <= 63 and (@bits >> value) & 1 == 1 }
+
+pub fn Values.is_empty(self) -> Bool { @bits == 0 }
+
+pub fn Values.count(self) -> Int { @bits.count_ones() }
+
+pub fn Values.first(self) -> Value? { Value.of(@bits.trailing_zeros()) }
+
+pub fn Values.union(self, other: Values) -> Values { Values { bits: @bits | other.bits } }
+
+pub fn Values.intersection(self, other: Values) -> Values { Values { bits: @bits & other.bits } }
+
+pub fn Values.difference(self, other: Values) -> Values { Values { bits: @bits & ~other.bits } }
+
+// Returns the values in rising order.
+pub fn Values.list(self) -> List<Value> {
+  var values = List<Value>()
+  for value in 0..=63 {
+    if @has(value) { values.push(value) }
+  }
+
+  values
+}
