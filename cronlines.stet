@@ -1,4 +1,85 @@
 // Converts a recurring schedule into cron lines that fire at exactly its times, or explains why
 // none can.
+//
+// A schedule is a set of minutes. Start from one of the functions below, and combine it with others
+// by `plus`, `during` and `except`. Times are those of the clock that cron runs by.
 
 pub module
+
+import time { Date }
+import ./src/calendar { minutes_per_day }
+import ./src/rule { Rule }
+import ./src/times { Times }
+import ./src/values { Values }
+
+pub type MonthNumber = calendar.MonthNumber
+
+pub type WeekdayNumber = calendar.WeekdayNumber
+
+pub type Minute = calendar.Minute
+
+pub type Hour = calendar.Hour
+
+pub type Time = calendar.Time
+pub type Weekday = calendar.Weekday
+pub type Month = calendar.Month
+pub type DayOfMonth = calendar.DayOfMonth
+
+pub type Schedule { rule: Rule }
+
+pub const workdays: List<Weekday> = [:monday, :tuesday, :wednesday, :thursday, :friday]
+
+// Each of these times, every day.
+pub fn at(times: [Time]) -> Schedule { daily(each => times.has(each)) }
+
+// Every minute from `from` up to `until`, which is left out. The window runs past midnight if it
+// has to, and is the whole day if the two are the same.
+pub fn between(from: Time, until: Time) -> Schedule {
+  daily(each => is_in_window(each, from, until))
+}
+
+// Every minute of these days of the week.
+pub fn weekdays(listed: [Weekday]) -> Schedule {
+  Schedule { rule: :weekdays(Values.of(listed.map(weekday => weekday.number))) }
+}
+
+// Every minute of these days of the month. A month that has no such day is skipped.
+pub fn days(listed: [DayOfMonth]) -> Schedule {
+  Schedule { rule: :days(Values.of(listed.map(day => day))) }
+}
+
+// Every minute of these months.
+pub fn months(listed: [Month]) -> Schedule {
+  Schedule { rule: :months(Values.of(listed.map(month => month.number))) }
+}
+
+// Every minute of one date in each year, such as a holiday.
+pub fn yearly(month: Month, day: DayOfMonth) -> Schedule { months([month]).during(days([day])) }
+
+// The minutes that are in either schedule. One that's in both still fires only once.
+pub fn Schedule.plus(take self, take other: Schedule) -> Schedule {
+  Schedule { rule: :either(@rule, other.rule) }
+}
+
+// The minutes that are in both schedules.
+pub fn Schedule.during(take self, take other: Schedule) -> Schedule {
+  Schedule { rule: :both(@rule, other.rule) }
+}
+
+// The minutes of this schedule that aren't in the other.
+pub fn Schedule.except(take self, take other: Schedule) -> Schedule {
+  Schedule { rule: :without(@rule, other.rule) }
+}
+
+// Says whether the schedule asks for that minute.
+pub fn Schedule.fires_at(self, date: Date, time_of_day: Time) -> Bool {
+  @rule.fires_at(date, time_of_day)
+}
+
+fn daily(is_wanted: pure fn(Time) -> Bool) -> Schedule {
+  Schedule { rule: :daily(Times.matching(is_wanted)) }
+}
+
+fn is_in_window(each: Time, from: Time, until: Time) -> Bool {
+  from == until or each.minutes_after(from) < until.minutes_after(from)
+}

@@ -10,6 +10,31 @@ pub type MonthNumber = Int where 1 <= it <= 12
 pub type DayOfMonth = Int where 1 <= it <= 31
 pub type WeekdayNumber = Int where 0 <= it <= 6  // As in cron, Sunday is 0.
 
+pub table Weekday | number: WeekdayNumber | title: Str {
+  sunday          | 0                     | "Sunday"
+  monday          | 1                     | "Monday"
+  tuesday         | 2                     | "Tuesday"
+  wednesday       | 3                     | "Wednesday"
+  thursday        | 4                     | "Thursday"
+  friday          | 5                     | "Friday"
+  saturday        | 6                     | "Saturday"
+}
+
+pub table Month | number: MonthNumber {
+  january       | 1
+  february      | 2
+  march         | 3
+  april         | 4
+  may           | 5
+  june          | 6
+  july          | 7
+  august        | 8
+  september     | 9
+  october       | 10
+  november      | 11
+  december      | 12
+}
+
 // A time of day, to the minute.
 pub data Time { hour: Hour, minute: Minute }
 
@@ -19,6 +44,13 @@ pub fn Time.new(hour: Hour, minute: Minute = 0) -> Time { Time { hour, minute } 
 pub fn Time.of(hour: Int, minute: Int) -> Time? {
   Time { hour: try Hour.of(hour), minute: try Minute.of(minute) }
 }
+
+// Returns how long after `earlier` the clock next shows this time, which is 0 if they're the same.
+pub fn Time.minutes_after(self, earlier: Time) -> Int {
+  (@since_midnight() - earlier.since_midnight()).floor_mod(minutes_per_day)
+}
+
+pub fn Time.since_midnight(self) -> Int { @hour * 60 + @minute }
 
 pub Time is Shown {
   fn text(self) -> Text { "{@hour.zero_pad(2)}:{@minute.zero_pad(2)}" }
