@@ -8,22 +8,25 @@ pub module
 
 import time { Date }
 import ./src/calendar { minutes_per_day }
+import ./src/line
+import ./src/refusal
+import ./src/split
+import ./src/timetable { Timetable }
 import ./src/rule { Rule }
 import ./src/times { Times }
 import ./src/values { Values }
 
-pub type MonthNumber = calendar.MonthNumber
-
-pub type WeekdayNumber = calendar.WeekdayNumber
-
-pub type Minute = calendar.Minute
-
-pub type Hour = calendar.Hour
-
 pub type Time = calendar.Time
+pub type Hour = calendar.Hour
+pub type Minute = calendar.Minute
 pub type Weekday = calendar.Weekday
+pub type WeekdayNumber = calendar.WeekdayNumber
 pub type Month = calendar.Month
+pub type MonthNumber = calendar.MonthNumber
 pub type DayOfMonth = calendar.DayOfMonth
+pub type Line = line.Line
+pub type Refusal = refusal.Refusal
+pub type DayClash = refusal.DayClash
 
 pub type Schedule { rule: Rule }
 
@@ -74,6 +77,13 @@ pub fn Schedule.except(take self, take other: Schedule) -> Schedule {
 // Says whether the schedule asks for that minute.
 pub fn Schedule.fires_at(self, date: Date, time_of_day: Time) -> Bool {
   @rule.fires_at(date, time_of_day)
+}
+
+// Returns cron lines that together fire at exactly the schedule's minutes, no two of them at the
+// same minute. A schedule that never fires has no lines.
+pub fn Schedule.cron_lines(self) -> List<Line> fails Refusal {
+  wanted = Timetable.of(@rule)
+  split.into_products(wanted).map(product => product.line())
 }
 
 fn daily(is_wanted: pure fn(Time) -> Bool) -> Schedule {

@@ -56,9 +56,36 @@ pub Time is Shown {
   fn text(self) -> Text { "{@hour.zero_pad(2)}:{@minute.zero_pad(2)}" }
 }
 
-// All that a cron line can know of a date.
+// Returns the most days that a month ever has.
+pub fn longest(month: MonthNumber) -> DayOfMonth { time.days_in_month(2024, month) }
+
+// All that a cron line can know of a date. Each of these comes round, even Sunday, February 29.
 pub data CronDate { month: MonthNumber, day: DayOfMonth, weekday: WeekdayNumber }
+  where day <= longest(month)
 
 pub fn CronDate.of(date: Date) -> CronDate {
   CronDate { month: date.month, day: date.day, weekday: date.weekday() % 7 }
+}
+
+pub fn CronDate.all() -> List<CronDate> {
+  var dates = List<CronDate>()
+  for month in 1..=12 {
+    for day in 1..=longest(month) {
+      for weekday in 0..7 { dates.push(CronDate { month, day, weekday }) }
+    }
+  }
+
+  dates
+}
+
+// Any year from 1901 to 2072 would do. A recent one makes a refusal's dates easier to follow.
+const first_example_year = 2024
+
+// Returns a real date that looks like this to cron.
+pub fn CronDate.example(self) -> Date {
+  for year in first_example_year..first_example_year + 28 {
+    if Date.of(year, @month, @day) is some(date) and CronDate.of(date) == self { return date }
+  }
+
+  panic("each date falls on each weekday within 28 years")
 }

@@ -25,3 +25,20 @@ pub fn Rule.fires_at(self, date: Date, at: Time) -> Bool {
     :without(a, b) => a.fires_at(date, at) and not b.fires_at(date, at)
   }
 }
+
+// Returns all the times at which the rule fires on one date.
+pub fn Rule.times_on(self, date: Date) -> Times {
+  match self {
+    :daily(times) => times
+    :weekdays(listed) => whole_day_if(listed.has(CronDate.of(date).weekday))
+    :days(listed) => whole_day_if(listed.has(date.day))
+    :months(listed) => whole_day_if(listed.has(date.month))
+    :either(a, b) => a.times_on(date).union(b.times_on(date))
+    :both(a, b) => a.times_on(date).intersection(b.times_on(date))
+    :without(a, b) => a.times_on(date).difference(b.times_on(date))
+  }
+}
+
+fn whole_day_if(is_wanted: Bool) -> Times {
+  if is_wanted { Times.whole_day() } else { Times {} }
+}

@@ -6,6 +6,8 @@ import ./values { Values }
 // It holds the minutes of each hour.
 pub data Times { by_hour: [Values; 24] = [Values {}; 24] }
 
+pub fn Times.whole_day() -> Times { Times { by_hour: [Values.range(0, 59); 24] } }
+
 pub fn Times.matching(is_wanted: pure fn(Time) -> Bool) -> Times {
   var times = Times {}
   for hour in 0..24 {
@@ -20,3 +22,39 @@ pub fn Times.matching(is_wanted: pure fn(Time) -> Bool) -> Times {
 }
 
 pub fn Times.has(self, at: Time) -> Bool { @by_hour[at.hour].has(at.minute) }
+
+pub fn Times.union(self, other: Times) -> Times {
+  var times = self
+  for hour in 0..24 {
+    times.by_hour[hour] = @by_hour[hour].union(other.by_hour[hour])
+  }
+
+  times
+}
+
+pub fn Times.intersection(self, other: Times) -> Times {
+  var times = self
+  for hour in 0..24 {
+    times.by_hour[hour] = @by_hour[hour].intersection(other.by_hour[hour])
+  }
+
+  times
+}
+
+pub fn Times.difference(self, other: Times) -> Times {
+  var times = self
+  for hour in 0..24 {
+    times.by_hour[hour] = @by_hour[hour].difference(other.by_hour[hour])
+  }
+
+  times
+}
+
+// Returns the earliest time in the set.
+pub fn Times.first(self) -> Time? {
+  for hour, minutes in @by_hour {
+    if minutes.first() is some(minute) and minute < 60 { return Time(hour, minute) }
+  }
+
+  none
+}
