@@ -9,6 +9,7 @@ pub module
 import time { Date }
 import ./src/calendar { minutes_per_day }
 import ./src/line
+import ./src/merge
 import ./src/refusal
 import ./src/split
 import ./src/timetable { Timetable }
@@ -83,7 +84,7 @@ pub fn Schedule.fires_at(self, date: Date, time_of_day: Time) -> Bool {
 // same minute. A schedule that never fires has no lines.
 pub fn Schedule.cron_lines(self) -> List<Line> fails Refusal {
   wanted = Timetable.of(@rule)
-  split.into_products(wanted).map(product => product.line())
+  merge.fewest(split.into_products(wanted)).map(product => product.line())
 }
 
 fn daily(is_wanted: pure fn(Time) -> Bool) -> Schedule {

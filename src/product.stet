@@ -1,6 +1,6 @@
 // A product of field values, which is what one cron line can fire at.
 
-import ./calendar { longest }
+import ./calendar { DayOfMonth, MonthNumber, longest }
 import ./field { Field }
 import ./line { Line }
 import ./values { Values }
@@ -9,26 +9,79 @@ import ./values { Values }
 // two of these is another.
 pub data Days { of_month: Values = Values {}, of_week: Values = Values {} }
 
+const all_months: [MonthNumber; 12] = [1, 2, 3, 4, 5, 6, 7, 8, 9, 10, 11, 12]
 const every_day = Days { of_month: Field.day.all_values() }
 
 // Leaves out the days that a month of this length doesn't have. What's left is spelled in just one
 // way, so that equal sets compare as equal.
-pub fn Days.within(self, length: calendar.DayOfMonth) -> Days {
+pub fn Days.within(self, length: DayOfMonth) -> Days {
   existing = Values.range(1, length)
   of_month = @of_month.intersection(existing)
   if of_month == existing or @of_week == Field.weekday.all_values() { return every_day }
   Days { of_month, of_week: @of_week }
 }
 
+pub fn Days.union(self, other: Days) -> Days {
+  Days { of_month: @of_month.union(other.of_month), of_week: @of_week.union(other.of_week) }
+}
+
+// Its days are kept within its longest month, and each of its months has at least one of them. So
+// two products with the same dates have the same fields.
 pub data Product { minutes: Values, hours: Values, days: Days, months: Values }
+
+// Returns the product of the fields' unions. That has just the minutes of the two if they differ
+// in only one field.
+pub fn Product.union(self, other: Product) -> Product {
+  months = @months.union(other.months)
+  Product {
+    minutes: @minutes.union(other.minutes),
+    hours: @hours.union(other.hours),
+    days: @days.union(other.days).within(longest_of(months)),
+    months,
+  }
+}
+
+// Returns one product with just the dates of two that have the same times, if there is one. They
+// may differ in both days and months, since the 31st does no harm in April.
+pub fn Product.join_dates(self, other: Product) -> Product? {
+  joined = @spelled_out().union(other.spelled_out())
+  is_exact = all_months.all(
+    month => joined.days_in(month)
+      == @days_in(month).union(other.days_in(month)).within(longest(month))
+  )
+
+  if is_exact { joined } else { none }
+}
+
+// In April, every day is days 1 to 30, and joining it to May shouldn't bring in the 31st.
+fn Product.spelled_out(self) -> Product {
+  of_month = @days.of_month.intersection(Values.range(1, longest_of(@months)))
+  Product { ..self, days: Days { ..@days, of_month } }
+}
+
+fn Product.days_in(self, month: MonthNumber) -> Days {
+  if @months.has(month) { @days.within(longest(month)) } else { Days {} }
+}
+
+fn longest_of(months: Values) -> DayOfMonth {
+  var most: DayOfMonth = 1
+  for month in 1..=12 {
+    if months.has(month) { most = max(most, longest(month)) }
+  }
+
+  most
+}
 
 // In a line, a day field that isn't used has to be `*`.
 pub fn Product.line(self) -> Line {
+  // The 31st of every month that has one is just the 31st.
+  in_every_month = all_months.all(month => @days_in(month) == @days.within(longest(month)))
+
   Line {
     minutes: @minutes,
     hours: @hours,
     days: if @days.of_month.is_empty() { Field.day.all_values() } else { @days.of_month },
-    months: @months,
+    months: if in_every_month { Field.month.all_values() } else { @months },
     weekdays: if @days.of_week.is_empty() { Field.weekday.all_values() } else { @days.of_week },
   }
 }

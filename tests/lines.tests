@@ -19,3 +19,40 @@ test "a schedule that never fires has no lines" {
   expect texts(yearly(:february, 30)).is_empty()
   expect texts(weekdays(workdays).except(between(Time(0), Time(0)))).is_empty()
 }
+
+test "times that share their minutes or their hours share a line" {
+  expect texts(at([Time(9), Time(17)])) == ["0 9,17 * * *"]
+  expect texts(at([Time(9), Time(9, 30)])) == ["*/30 9 * * *"]
+  expect texts(at([Time(17, 30), Time(9)])) == ["0 9 * * *", "30 17 * * *"]
+}
+
+test "a window is split where it cuts an hour" {
+  expect texts(between(Time(0), Time(0))) == ["* * * * *"]
+  expect texts(between(Time(22), Time(6))) == ["* 0-5,22,23 * * *"]
+  expect texts(between(Time(8, 45), Time(17, 15)).during(weekdays(workdays)))
+    == ["45-59 8 * * 1-5", "* 9-16 * * 1-5", "0-14 17 * * 1-5"]
+}
+
+test "a holiday is left out of a daily schedule" {
+  expect texts(at([Time(9)]).except(yearly(:december, 25)))
+    == ["0 9 * 1-11 *", "0 9 1-24,26-31 12 *"]
+}
+
+test "short months need no lines of their own" {
+  nine = at([Time(9)])
+  expect texts(nine.during(days([31]))) == ["0 9 31 * *"]
+  expect texts(nine.during(days([15, 30, 31]))) == ["0 9 15,30,31 * *"]
+  expect texts(nine.except(days([31]))) == ["0 9 1-30 * *"]
+  expect texts(nine.except(days([30, 31]).except(weekdays([:monday])))) == ["0 9 1-29 * 1"]
+}
+
+test "both day fields are used only where both are needed" {
+  weekends = weekdays([:saturday, :sunday])
+  expect texts(weekends.plus(days([1, 15]))) == ["* * 1,15 * 0,6"]
+  expect texts(weekends.plus(days([1, 15])).plus(weekdays(workdays))) == ["* * * * *"]
+}
+
+test "a clash that the rest of the schedule covers isn't refused" {
+  fridays = weekdays([:friday])
+  expect texts(fridays.during(days([13])).plus(fridays)) == ["* * * * 5"]
+}
