@@ -7,6 +7,7 @@
 pub module
 
 import time { Date }
+import ./src/audit
 import ./src/calendar { minutes_per_day }
 import ./src/line
 import ./src/merge
@@ -84,7 +85,9 @@ pub fn Schedule.fires_at(self, date: Date, time_of_day: Time) -> Bool {
 // same minute. A schedule that never fires has no lines.
 pub fn Schedule.cron_lines(self) -> List<Line> fails Refusal {
   wanted = Timetable.of(@rule)
-  merge.fewest(split.into_products(wanted)).map(product => product.line())
+  lines = merge.fewest(split.into_products(wanted)).map(product => product.line())
+  if not audit.is_exact(lines, wanted) { panic("the lines don't match the schedule") }
+  lines
 }
 
 fn daily(is_wanted: pure fn(Time) -> Bool) -> Schedule {

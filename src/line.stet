@@ -3,6 +3,7 @@
 import time { Date }
 import ./calendar { CronDate, Time }
 import ./field { Field }
+import ./times { Times }
 import ./values { Values }
 
 // The five fields of a cron line. It prints as they're written in a crontab.
@@ -42,6 +43,16 @@ pub fn Line.fires_at(self, date: Date, at: Time) -> Bool {
 
 internal fn Line.matches_time(self, at: Time) -> Bool {
   @hours.has(at.hour) and @minutes.has(at.minute)
+}
+
+// Returns the times at which the line fires on any date that it matches.
+internal fn Line.times(self) -> Times {
+  var times = Times {}
+  for hour in 0..24 {
+    if @hours.has(hour) { times.by_hour[hour] = @minutes }
+  }
+
+  times
 }
 
 // When both day fields are restricted, cron accepts a date that matches either.
