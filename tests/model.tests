@@ -1,0 +1,159 @@
+// Compares the package with a plain model of a schedule, and reads its lines with another cron.
+
+import cronlines { DayClash, DayOfMonth, Month, Refusal, Schedule, Time, Weekday }
+import time { Date }
+import zone
+
+type Wish =
+  | at(List<Time>)
+  | between(Time, Time)
+  | weekdays(List<Weekday>)
+  | days(List<DayOfMonth>)
+  | months(List<Month>)
+  | plus(Wish, Wish)
+  | during(Wish, Wish)
+  | except(Wish, Wish)
+
+fn Wish.schedule(self) -> Schedule {
+  match self {
+    :at(times) => cronlines.at(times)
+    :between(from, until) => cronlines.between(from, until)
+    :weekdays(listed) => cronlines.weekdays(listed)
+    :days(listed) => cronlines.days(listed)
+    :months(listed) => cronlines.months(listed)
+    :plus(a, b) => a.schedule().plus(b.schedule())
+    :during(a, b) => a.schedule().during(b.schedule())
+    :except(a, b) => a.schedule().except(b.schedule())
+  }
+}
+
+// This is the model. It calls nothing in the package.
+fn Wish.wants(self, date: Date, now: Time) -> Bool {
+  match self {
+    :at(times) => times.has(now)
+    :between(from, until) => is_between(minute_of(now), minute_of(from), minute_of(until))
+    :weekdays(listed) => listed.any(weekday => iso_number(weekday) == date.weekday())
+    :days(listed) => listed.has(date.day)
+    :months(listed) =>
+      listed.any(month => month.name == time.month_names[date.month - 1].lower_ascii())
+    :plus(a, b) => a.wants(date, now) or b.wants(date, now)
+    :during(a, b) => a.wants(date, now) and b.wants(date, now)
+    :except(a, b) => a.wants(date, now) and not b.wants(date, now)
+  }
+}
+
+table iso_number(weekday: Weekday) -> Int {
+  :monday    => 1
+  :tuesday   => 2
+  :wednesday => 3
+  :thursday  => 4
+  :friday    => 5
+  :saturday  => 6
+  :sunday    => 7
+}
+
+fn minute_of(now: Time) -> Int { now.hour * 60 + now.minute }
+
+fn is_between(now: Int, from: Int, until: Int) -> Bool {
+  if from < until { from <= now < until } else { from <= now or now < until }
+}
+
+// zone's cron never fires in the very first minute of the year 0, even for `* * * * *`. So it's
+// asked about the year 400, whose calendar is the same.
+fn midnight_for_zone(date: Date) -> Moment {
+  (if date.year == 0 { Date { ..date, year: 400 } } else { date }).start_of_day()
+}
+
+// Tries every minute of one date, and a few times on each of the 400 days from it.
+fn expect_exact(wish: Wish, lines: [Text], start: Date) {
+  crons = lines.map(line => zone.parse_cron(line))
+  utc = zone.Zone.new_utc()
+  schedule = wish.schedule()
+  for offset in 0..400 {
+    date = start.plus_days(offset) else break
+    midnight = midnight_for_zone(date)
+    for minute in 0..1440 {
+      if offset > 0 and minute > 0 and (minute + offset) % 360 != 0 { continue }
+
+      now = Time(minute / 60, minute % 60)
+      wanted = wish.wants(date, now)
+      expect schedule.fires_at(date, now) == wanted
+      expect crons.count(cron => cron.fires_exactly_at(utc, midnight + 1m * minute)) == Int(wanted)
+    }
+  }
+}
+
+fn expect_true_reason(wish: Wish, refusal: Refusal) {
+  match refusal {
+    :needs_both_day_fields(DayClash { at, fires_on, skips_same_day, skips_same_weekday }) => {
+      expect wish.wants(fires_on, at)
+      expect not wish.wants(skips_same_day, at) and not wish.wants(skips_same_weekday, at)
+      expect skips_same_day.month == fires_on.month == skips_same_weekday.month
+      expect skips_same_day.day == fires_on.day
+      expect skips_same_weekday.weekday() == fires_on.weekday()
+    }
+  }
+}
+
+fn expect_merged(lines: [Text]) {
+  for field in 0..5 {
+    others = lines.map(line => {
+      var fields = line.words().list()
+      _ = fields.remove(field)
+      fields.join(" ")
+    })
+
+    expect Set.of(others).size == lines.size
+  }
+}
+
+fn expect_right_answer(wish: Wish, start: Date) {
+  lines = wish.schedule().cron_lines() catch refusal { return expect_true_reason(wish, refusal) }
+  texts = lines.map(line => "{line}")
+  expect_exact(wish, texts, start)
+  expect_merged(texts)
+}
+
+test "any schedule gets exact lines or a true reason" (wish: Wish, start: Date) {
+  expect_right_answer(wish, start)
+}
+
+// Few of the schedules above need many lines. These add and remove windows on chosen dates.
+type Shift {
+  is_added: Bool,
+  from: Time,
+  until: Time,
+  weekdays: List<Weekday>,
+  days: List<DayOfMonth>,
+  skipped_months: List<Month>,
+}
+
+fn rota(shifts: [Shift], by_weekday: Bool, by_day: Bool) -> Wish {
+  var wish = Wish.at([])
+  for shift in shifts {
+    dates = Wish.plus(
+      :weekdays(if by_weekday { shift.weekdays } else { [] }),
+      :days(if by_day { shift.days } else { [] }),
+    )
+
+    part =
+      Wish.during(:between(shift.from, shift.until), :except(dates, :months(shift.skipped_months)))
+    wish = if shift.is_added { :plus(wish, part) } else { :except(wish, part) }
+  }
+
+  wish
+}
+
+test "a rota by weekday or by day of the month is never refused" (
+  shifts: [Shift; 4],
+  by_weekday: Bool,
+  start: Date,
+) {
+  wish = rota(shifts, by_weekday, by_day: not by_weekday)
+  _ = wish.schedule().cron_lines()
+  expect_right_answer(wish, start)
+}
+
+test "a rota by both gets exact lines or a true reason" (shifts: [Shift; 3], start: Date) {
+  expect_right_answer(rota(shifts, by_weekday: true, by_day: true), start)
+}
