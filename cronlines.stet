@@ -9,6 +9,8 @@ pub module
 import time { Date }
 import ./src/audit
 import ./src/calendar { minutes_per_day }
+import ./src/cycle { Cycle, Span }
+import ./src/drift
 import ./src/line
 import ./src/merge
 import ./src/refusal
@@ -29,13 +31,32 @@ pub type DayOfMonth = calendar.DayOfMonth
 pub type Line = line.Line
 pub type Refusal = refusal.Refusal
 pub type DayClash = refusal.DayClash
+pub type YearClash = refusal.YearClash
 
 pub type Schedule { rule: Rule }
+
+// An interval or a length has to be a whole number of minutes, and at least one.
+pub data InvalidDuration { given: Duration }
+
+pub InvalidDuration is Shown {
+  fn text(self) -> Text {
+    "cron counts in whole minutes from one up, so it can't use {@given}"
+  }
+}
+
+const a_monday = Date { year: 2024, month: 1, day: 1 }
 
 pub const workdays: List<Weekday> = [:monday, :tuesday, :wednesday, :thursday, :friday]
 
 // Each of these times, every day.
 pub fn at(times: [Time]) -> Schedule { daily(each => times.has(each)) }
+
+// One minute in each interval, without a break at midnight. It passes through the given time on
+// the given date, which only lines it up: it also fires before then.
+pub fn every(interval: Duration, through: Time = Time(0), on: Date = a_monday) -> Schedule
+    fails InvalidDuration {
+  repeat(Cycle { date: on, from: through, length: 1, interval: span_of(interval) })
+}
 
 // Every minute from `from` up to `until`, which is left out. The window runs past midnight if it
 // has to, and is the whole day if the two are the same.
@@ -85,9 +106,21 @@ pub fn Schedule.fires_at(self, date: Date, time_of_day: Time) -> Bool {
 // same minute. A schedule that never fires has no lines.
 pub fn Schedule.cron_lines(self) -> List<Line> fails Refusal {
   wanted = Timetable.of(@rule)
+  drift.check_every_year(@rule, wanted)
   lines = merge.fewest(split.into_products(wanted)).map(product => product.line())
   if not audit.is_exact(lines, wanted) { panic("the lines don't match the schedule") }
   lines
+}
+
+fn span_of(given: Duration) -> Span fails InvalidDuration {
+  if given < 1m or given.round_down(1m) != given { fail InvalidDuration { given } }
+  given / 1m
+}
+
+// A cycle that's the same on every day only has to be worked out once.
+fn repeat(cycle: Cycle) -> Schedule {
+  is_daily = minutes_per_day % cycle.interval == 0
+  Schedule { rule: if is_daily { :daily(cycle.times_on(cycle.date)) } else { :cycle(cycle) } }
 }
 
 fn daily(is_wanted: pure fn(Time) -> Bool) -> Schedule {

@@ -3,6 +3,7 @@
 import time { Date }
 
 pub const minutes_per_day = 24 * 60
+pub const minutes_per_week = 7 * minutes_per_day
 
 pub type Hour = Int where 0 <= it <= 23
 pub type Minute = Int where 0 <= it <= 59
@@ -79,7 +80,7 @@ pub fn CronDate.all() -> List<CronDate> {
 }
 
 // Any year from 1901 to 2072 would do. A recent one makes a refusal's dates easier to follow.
-const first_example_year = 2024
+pub const first_example_year = 2024
 
 // Returns a real date that looks like this to cron.
 pub fn CronDate.example(self) -> Date {

@@ -1,15 +1,20 @@
 // Why no set of cron lines can express a schedule. Each reason comes with dates that show it.
 
 import time { Date }
-import ./calendar { CronDate, Time, Weekday }
+import ./calendar { CronDate, Time, Weekday, minutes_per_day }
 
 pub type Refusal =
   // A day of the month and a day of the week have to match together, as on Friday the 13th.
-  needs_both_day_fields(DayClash)
+  | needs_both_day_fields(DayClash)
+  // This interval doesn't divide a week evenly, as with every other week.
+  | interval_drifts(Duration, YearClash)
 
 // The schedule fires on one date, but skips another with the same day of the month, and another
 // with the same weekday. All three are in the same month, though not always in the same year.
 pub data DayClash { at: Time, fires_on: Date, skips_same_day: Date, skips_same_weekday: Date }
+
+// The schedule fires on one date, but skips another with the same month, day and weekday.
+pub data YearClash { at: Time, fires_on: Date, skips: Date }
 
 pub Refusal is Shown {
   fn text(self) -> Text {
@@ -17,8 +22,22 @@ pub Refusal is Shown {
       :needs_both_day_fields(clash) => "cron accepts either day field when both are restricted, "
         + "but this schedule needs both to match: it fires at {clash.at} on {named(clash.fires_on)}, "
         + "but not on {named(clash.skips_same_day)} or {named(clash.skips_same_weekday)}"
+      :interval_drifts(interval, clash) => "an interval of {spelled(interval)} doesn't divide a "
+        + "week evenly, so it drifts through the calendar: {clash.shown()}"
     }
   }
+}
+
+fn YearClash.shown(self) -> Text {
+  "the schedule fires at {@at} on {named(@fires_on)} but not on {named(@skips)}, and cron can't "
+    + "tell those dates apart"
+}
+
+fn spelled(interval: Duration) -> Text {
+  minutes = interval / 1m
+  if minutes % minutes_per_day == 0 { return (minutes / minutes_per_day).with_noun("day", "days") }
+  if minutes % 60 == 0 { return (minutes / 60).with_noun("hour", "hours") }
+  minutes.with_noun("minute", "minutes")
 }
 
 fn named(date: Date) -> Text { "{Weekday.all[CronDate.of(date).weekday].title} {date}" }

@@ -2,11 +2,13 @@
 
 import time { Date }
 import ./calendar { CronDate, Time }
+import ./cycle { Cycle, Span }
 import ./times { Times }
 import ./values { Values }
 
 pub type Rule =
   | daily(Times)
+  | cycle(Cycle)
   | weekdays(Values)
   | days(Values)
   | months(Values)
@@ -17,6 +19,7 @@ pub type Rule =
 pub fn Rule.fires_at(self, date: Date, at: Time) -> Bool {
   match self {
     :daily(times) => times.has(at)
+    :cycle(cycle) => cycle.covers(date, at)
     :weekdays(listed) => listed.has(CronDate.of(date).weekday)
     :days(listed) => listed.has(date.day)
     :months(listed) => listed.has(date.month)
@@ -30,6 +33,7 @@ pub fn Rule.fires_at(self, date: Date, at: Time) -> Bool {
 pub fn Rule.times_on(self, date: Date) -> Times {
   match self {
     :daily(times) => times
+    :cycle(cycle) => cycle.times_on(date)
     :weekdays(listed) => whole_day_if(listed.has(CronDate.of(date).weekday))
     :days(listed) => whole_day_if(listed.has(date.day))
     :months(listed) => whole_day_if(listed.has(date.month))
@@ -41,4 +45,16 @@ pub fn Rule.times_on(self, date: Date) -> Times {
 
 fn whole_day_if(is_wanted: Bool) -> Times {
   if is_wanted { Times.whole_day() } else { Times {} }
+}
+
+// Adds the interval of each of the rule's cycles.
+pub fn Rule.add_intervals(self, edit intervals: Set<Span>) {
+  match self {
+    :cycle(cycle) => intervals.add(cycle.interval)
+    :either(a, b) | :both(a, b) | :without(a, b) => {
+      a.add_intervals(edit intervals)
+      b.add_intervals(edit intervals)
+    }
+    :daily(_) | :weekdays(_) | :days(_) | :months(_) => {}
+  }
 }

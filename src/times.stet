@@ -1,6 +1,6 @@
 // A set of the times in one day.
 
-import ./calendar { Time }
+import ./calendar { Time, minutes_per_day }
 import ./values { Values }
 
 // It holds the minutes of each hour.
@@ -22,6 +22,19 @@ pub fn Times.matching(is_wanted: pure fn(Time) -> Bool) -> Times {
 }
 
 pub fn Times.has(self, at: Time) -> Bool { @by_hour[at.hour].has(at.minute) }
+
+// Adds the times from `from` up to `until`, in minutes since midnight. Either may be on another
+// day.
+pub fn Times.add_range(edit self, from: Int, until: Int) {
+  first = max(from, 0)
+  end = min(until, minutes_per_day)
+  if first >= end { return }
+
+  for hour in first / 60..=(end - 1) / 60 {
+    minutes = Values.range(max(first - hour * 60, 0), min(end - 1 - hour * 60, 59))
+    @by_hour[hour] = @by_hour[hour].union(minutes)
+  }
+}
 
 pub fn Times.union(self, other: Times) -> Times {
   var times = self

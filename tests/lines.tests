@@ -1,7 +1,7 @@
 // The exact lines that some schedules give.
 
-import cronlines { Time, at, between, days, months, weekdays, workdays, yearly }
-import ./helpers { texts }
+import cronlines { Time, at, between, days, every, months, weekdays, workdays, yearly }
+import ./helpers { date, texts }
 
 test "a yearly date is one line" {
   expect texts(at([Time(7, 30)]).during(yearly(:december, 25))) == ["30 7 25 12 *"]
@@ -55,4 +55,25 @@ test "both day fields are used only where both are needed" {
 test "a clash that the rest of the schedule covers isn't refused" {
   fridays = weekdays([:friday])
   expect texts(fridays.during(days([13])).plus(fridays)) == ["* * * * 5"]
+}
+
+test "every ninety minutes takes two lines" {
+  expect texts(every(90m)) == ["0 */3 * * *", "30 1-22/3 * * *"]
+  expect texts(every(90m, through: Time(9, 15))) == ["15 */3 * * *", "45 1-22/3 * * *"]
+}
+
+test "an interval that divides an hour or a day takes one line" {
+  expect texts(every(1m)) == ["* * * * *"]
+  expect texts(every(15m)) == ["*/15 * * * *"]
+  expect texts(every(6h, through: Time(1, 5))) == ["5 1-19/6 * * *"]
+}
+
+test "an interval that only divides a week uses the weekday" {
+  expect texts(every(168h)) == ["0 0 * * 1"]
+  expect texts(every(56h)) == ["0 0 * * 1", "0 8 * * 3", "0 16 * * 5"]
+}
+
+test "a drifting interval isn't refused if the rest of the schedule hides it" {
+  expect texts(every(5h).plus(every(1h))) == ["0 * * * *"]
+  expect texts(every(48h).plus(every(48h, on: date("2024-01-02")))) == ["0 0 * * *"]
 }

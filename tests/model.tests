@@ -1,11 +1,24 @@
 // Compares the package with a plain model of a schedule, and reads its lines with another cron.
 
-import cronlines { DayClash, DayOfMonth, Month, Refusal, Schedule, Time, Weekday }
+import cronlines { DayClash, DayOfMonth, Month, Refusal, Schedule, Time, Weekday, YearClash }
 import time { Date }
 import zone
 
+// Few numbers divide a week, so some intervals are made from its factors, and some nearly so.
+type Interval = minutes(Count) | weekly(Count) | fortnightly(Count)
+type Count = Int where 1 <= it <= 100_000
+
+fn Interval.in_minutes(self) -> Int {
+  match self {
+    :minutes(count) => count
+    :weekly(count) => 10_080 / count.gcd(10_080)
+    :fortnightly(count) => 20_160 / count.gcd(20_160)
+  }
+}
+
 type Wish =
   | at(List<Time>)
+  | every(Interval, Time, Date)
   | between(Time, Time)
   | weekdays(List<Weekday>)
   | days(List<DayOfMonth>)
@@ -17,6 +30,7 @@ type Wish =
 fn Wish.schedule(self) -> Schedule {
   match self {
     :at(times) => cronlines.at(times)
+    :every(interval, through, on) => cronlines.every(1m * interval.in_minutes(), through, on)
     :between(from, until) => cronlines.between(from, until)
     :weekdays(listed) => cronlines.weekdays(listed)
     :days(listed) => cronlines.days(listed)
@@ -31,6 +45,8 @@ fn Wish.schedule(self) -> Schedule {
 fn Wish.wants(self, date: Date, now: Time) -> Bool {
   match self {
     :at(times) => times.has(now)
+    :every(interval, through, on) =>
+      minutes_from(on, through, date, now) % interval.in_minutes() == 0
     :between(from, until) => is_between(minute_of(now), minute_of(from), minute_of(until))
     :weekdays(listed) => listed.any(weekday => iso_number(weekday) == date.weekday())
     :days(listed) => listed.has(date.day)
@@ -53,6 +69,10 @@ table iso_number(weekday: Weekday) -> Int {
 }
 
 fn minute_of(now: Time) -> Int { now.hour * 60 + now.minute }
+
+fn minutes_from(start_date: Date, start: Time, date: Date, now: Time) -> Int {
+  time.days_between(start_date, date) * 1440 + minute_of(now) - minute_of(start)
+}
 
 fn is_between(now: Int, from: Int, until: Int) -> Bool {
   if from < until { from <= now < until } else { from <= now or now < until }
@@ -92,7 +112,18 @@ fn expect_true_reason(wish: Wish, refusal: Refusal) {
       expect skips_same_day.day == fires_on.day
       expect skips_same_weekday.weekday() == fires_on.weekday()
     }
+    :interval_drifts(interval, clash) => {
+      expect 10_080 % (interval / 1m) != 0
+      expect_year_clash(wish, clash)
+    }
   }
+}
+
+fn expect_year_clash(wish: Wish, clash: YearClash) {
+  YearClash { at, fires_on, skips } = clash
+  expect wish.wants(fires_on, at) and not wish.wants(skips, at)
+  expect (skips.month, skips.day, skips.weekday())
+    == (fires_on.month, fires_on.day, fires_on.weekday())
 }
 
 fn expect_merged(lines: [Text]) {
@@ -108,7 +139,8 @@ fn expect_merged(lines: [Text]) {
 }
 
 fn expect_right_answer(wish: Wish, start: Date) {
-  lines = wish.schedule().cron_lines() catch refusal { return expect_true_reason(wish, refusal) }
+  schedule = wish.schedule()
+  lines = schedule.cron_lines() catch refusal { return expect_true_reason(wish, refusal) }
   texts = lines.map(line => "{line}")
   expect_exact(wish, texts, start)
   expect_merged(texts)

@@ -1,7 +1,7 @@
 // Schedules that cron can't express, and what their users are told.
 
-import cronlines { Time, at, days, weekdays, workdays, yearly }
-import ./helpers { reason }
+import cronlines { InvalidDuration, Time, at, days, every, weekdays, workdays, yearly }
+import ./helpers { date, reason }
 
 test "Friday the 13th is refused" {
   expect reason(at([Time(9)]).during(weekdays([:friday])).during(days([13])))
@@ -18,4 +18,30 @@ test "the first Monday of the month is refused" {
 test "workdays apart from a holiday are refused" {
   schedule = at([Time(9)]).during(weekdays(workdays)).except(yearly(:december, 25))
   expect schedule.cron_lines() fails :needs_both_day_fields(_)
+}
+
+test "an interval that doesn't divide a week is refused" {
+  expect reason(every(5h))
+    == "an interval of 5 hours doesn't divide a week evenly, so it drifts through the calendar: "
+      + "the schedule fires at 00:00 on Monday 2024-01-01 but not on Monday 2029-01-01, and cron can't "
+      + "tell those dates apart"
+
+  interval = each(11m, 25m, 100m, 48h, 72h, 336h)
+  expect every(interval).cron_lines() fails :interval_drifts(_, _)
+}
+
+test "a refusal names the interval that's at fault" {
+  schedule = every(5h).except(every(1h)).plus(every(7h)).plus(every(25m, through: Time(0, 1)))
+  expect reason(schedule).starts_with("an interval of 25 minutes")
+}
+
+test "a single stray minute is refused, however far off it is" {
+  only_once = 24h * 366 * 20_000
+  schedule = every(1h).plus(every(only_once, Time(23, 59), date(each("0000-01-01", "9999-12-31"))))
+  expect schedule.cron_lines() fails :interval_drifts(_, _)
+}
+
+test "an interval has to be whole minutes" {
+  given = each(0m, -5m, 30s, 90s, 1m + 1us)
+  expect every(given) fails InvalidDuration { .. }
 }
