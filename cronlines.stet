@@ -8,7 +8,7 @@ pub module
 
 import time { Date }
 import ./src/audit
-import ./src/calendar { minutes_per_day }
+import ./src/calendar { minutes_per_day, minutes_per_week }
 import ./src/cycle { Cycle, Span }
 import ./src/drift
 import ./src/line
@@ -62,6 +62,46 @@ pub fn every(interval: Duration, through: Time = Time(0), on: Date = a_monday) -
 // has to, and is the whole day if the two are the same.
 pub fn between(from: Time, until: Time) -> Schedule {
   daily(each => is_in_window(each, from, until))
+}
+
+// One minute in each interval of the window `between(from, until)`. The count starts again at
+// `from` each day, so cron can express any interval.
+pub fn every_between(interval: Duration, from: Time, until: Time) -> Schedule
+    fails InvalidDuration {
+  step = span_of(interval)
+  daily(each => is_in_window(each, from, until) and each.minutes_after(from) % step == 0)
+}
+
+// Every minute from a time on one weekday up to a time on another, which is left out. It's the
+// whole week if the two are the same.
+pub fn weekly_between(from_day: Weekday, from: Time, until_day: Weekday, until: Time) -> Schedule {
+  gap = (until_day.number - from_day.number) * minutes_per_day
+    + until.since_midnight()
+    - from.since_midnight()
+
+  repeat(Cycle {
+    date: Date { ..a_monday, day: 7 + from_day.number },  // The 7th was a Sunday.
+    from,
+    length: if gap > 0 { gap } else { gap + minutes_per_week },
+    interval: minutes_per_week,
+  })
+}
+
+// Every minute of a window of this length, which comes round at this interval. One of them starts
+// at the given time on the given date, and the others come before and after it.
+pub fn repeating(length: Duration, interval: Duration, from: Time, on: Date) -> Schedule
+    fails InvalidDuration {
+  repeat(Cycle { date: on, from, length: span_of(length), interval: span_of(interval) })
+}
+
+// Every minute of the seven days from this date, and of every other week before and after.
+pub fn every_other_week(starting: Date) -> Schedule {
+  repeat(Cycle {
+    date: starting,
+    from: Time(0),
+    length: minutes_per_week,
+    interval: 2 * minutes_per_week,
+  })
 }
 
 // Every minute of these days of the week.

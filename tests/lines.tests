@@ -1,6 +1,9 @@
 // The exact lines that some schedules give.
 
-import cronlines { Time, at, between, days, every, months, weekdays, workdays, yearly }
+import cronlines {
+  Time, at, between, days, every, every_between, every_other_week, repeating, weekly_between,
+  months, weekdays, workdays, yearly,
+}
 import ./helpers { date, texts }
 
 test "a yearly date is one line" {
@@ -76,4 +79,27 @@ test "an interval that only divides a week uses the weekday" {
 test "a drifting interval isn't refused if the rest of the schedule hides it" {
   expect texts(every(5h).plus(every(1h))) == ["0 * * * *"]
   expect texts(every(48h).plus(every(48h, on: date("2024-01-02")))) == ["0 0 * * *"]
+}
+
+test "an interval in a window starts again each day" {
+  expect texts(every_between(25m, Time(9), Time(11))) == ["0,25,50 9 * * *", "15,40 10 * * *"]
+  expect texts(every_between(90m, Time(23), Time(5))) == ["30 0,3 * * *", "0 2,23 * * *"]
+}
+
+test "a window can span the weekend" {
+  weekend = weekly_between(:friday, Time(18), :monday, Time(6))
+  expect texts(every(1h).during(weekend))
+    == ["0 0-5 * * 0,1,6", "0 6-17 * * 0,6", "0 18-23 * * 0,5,6"]
+  expect texts(weekly_between(:sunday, Time(9), :sunday, Time(9))) == ["* * * * *"]
+}
+
+test "a repeating window is expressed when it keeps to the week" {
+  expect texts(repeating(10m, 30m, Time(0, 25), date("2027-01-07"))) == ["0-4,25-34,55-59 * * * *"]
+  expect texts(repeating(96h, 168h, Time(0), date("2027-01-07"))) == ["* * * * 0,4-6"]
+  expect texts(repeating(6h, 5h, Time(0), date("2027-01-07"))) == ["* * * * *"]
+}
+
+test "both alternate weeks together are every week" {
+  schedule = every_other_week(date("2027-01-04")).plus(every_other_week(date("2027-01-11")))
+  expect texts(schedule) == ["* * * * *"]
 }

@@ -20,6 +20,10 @@ type Wish =
   | at(List<Time>)
   | every(Interval, Time, Date)
   | between(Time, Time)
+  | every_between(Interval, Time, Time)
+  | weekly_between(Weekday, Time, Weekday, Time)
+  | repeating(Count, Interval, Time, Date)
+  | every_other_week(Date)
   | weekdays(List<Weekday>)
   | days(List<DayOfMonth>)
   | months(List<Month>)
@@ -32,6 +36,13 @@ fn Wish.schedule(self) -> Schedule {
     :at(times) => cronlines.at(times)
     :every(interval, through, on) => cronlines.every(1m * interval.in_minutes(), through, on)
     :between(from, until) => cronlines.between(from, until)
+    :every_between(interval, from, until) =>
+      cronlines.every_between(1m * interval.in_minutes(), from, until)
+    :weekly_between(from_day, from, until_day, until) =>
+      cronlines.weekly_between(from_day, from, until_day, until)
+    :repeating(length, interval, from, on) =>
+      cronlines.repeating(1m * length, 1m * interval.in_minutes(), from, on)
+    :every_other_week(starting) => cronlines.every_other_week(starting)
     :weekdays(listed) => cronlines.weekdays(listed)
     :days(listed) => cronlines.days(listed)
     :months(listed) => cronlines.months(listed)
@@ -48,6 +59,24 @@ fn Wish.wants(self, date: Date, now: Time) -> Bool {
     :every(interval, through, on) =>
       minutes_from(on, through, date, now) % interval.in_minutes() == 0
     :between(from, until) => is_between(minute_of(now), minute_of(from), minute_of(until))
+    :every_between(interval, from, until) => {
+      opened = if minute_of(now) >= minute_of(from) {
+        minute_of(from)
+      } else {
+        minute_of(from) - 1440
+      }
+
+      Wish.between(from, until).wants(date, now)
+        and (minute_of(now) - opened) % interval.in_minutes() == 0
+    }
+    :weekly_between(from_day, from, until_day, until) => is_between(
+      date.weekday() * 1440 + minute_of(now),
+      iso_number(from_day) * 1440 + minute_of(from),
+      iso_number(until_day) * 1440 + minute_of(until),
+    )
+    :repeating(length, interval, from, on) =>
+      minutes_from(on, from, date, now).floor_mod(interval.in_minutes()) < length
+    :every_other_week(starting) => time.days_between(starting, date).floor_div(7) % 2 == 0
     :weekdays(listed) => listed.any(weekday => iso_number(weekday) == date.weekday())
     :days(listed) => listed.has(date.day)
     :months(listed) =>
@@ -148,6 +177,11 @@ fn expect_right_answer(wish: Wish, start: Date) {
 
 test "any schedule gets exact lines or a true reason" (wish: Wish, start: Date) {
   expect_right_answer(wish, start)
+}
+
+test "the first and last dates are right" {
+  expect_right_answer(:days([1, 31]), Date { year: 0, month: 1, day: 1 })
+  expect_right_answer(:days([1, 31]), Date { year: 9999, month: 12, day: 31 })
 }
 
 // Few of the schedules above need many lines. These add and remove windows on chosen dates.

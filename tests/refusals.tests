@@ -1,6 +1,9 @@
 // Schedules that cron can't express, and what their users are told.
 
-import cronlines { InvalidDuration, Time, at, days, every, weekdays, workdays, yearly }
+import cronlines {
+  InvalidDuration, Time, at, days, every, every_between, every_other_week, repeating, weekdays,
+  workdays, yearly,
+}
 import ./helpers { date, reason }
 
 test "Friday the 13th is refused" {
@@ -30,6 +33,14 @@ test "an interval that doesn't divide a week is refused" {
   expect every(interval).cron_lines() fails :interval_drifts(_, _)
 }
 
+test "every other week is refused" {
+  mondays = at([Time(9)]).during(weekdays([:monday]))
+  expect reason(mondays.during(every_other_week(date("2027-01-04"))))
+    == "an interval of 14 days doesn't divide a week evenly, so it drifts through the calendar: "
+      + "the schedule fires at 09:00 on Monday 2029-01-01 but not on Monday 2024-01-01, and cron "
+      + "can't tell those dates apart"
+}
+
 test "a refusal names the interval that's at fault" {
   schedule = every(5h).except(every(1h)).plus(every(7h)).plus(every(25m, through: Time(0, 1)))
   expect reason(schedule).starts_with("an interval of 25 minutes")
@@ -44,4 +55,7 @@ test "a single stray minute is refused, however far off it is" {
 test "an interval has to be whole minutes" {
   given = each(0m, -5m, 30s, 90s, 1m + 1us)
   expect every(given) fails InvalidDuration { .. }
+  expect every_between(given, Time(9), Time(17)) fails InvalidDuration { .. }
+  expect repeating(given, 1h, Time(9), date("2027-01-07")) fails InvalidDuration { .. }
+  expect repeating(1h, given, Time(9), date("2027-01-07")) fails InvalidDuration { .. }
 }
