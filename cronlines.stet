@@ -114,6 +114,11 @@ pub fn days(listed: [DayOfMonth]) -> Schedule {
   Schedule { rule: :days(Values.of(listed.map(day => day))) }
 }
 
+// Every minute of these days, counted back from the end of the month. The last day is 1.
+pub fn days_from_end(listed: [DayOfMonth]) -> Schedule {
+  Schedule { rule: :days_from_end(Values.of(listed.map(day => day))) }
+}
+
 // Every minute of these months.
 pub fn months(listed: [Month]) -> Schedule {
   Schedule { rule: :months(Values.of(listed.map(month => month.number))) }

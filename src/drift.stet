@@ -62,6 +62,7 @@ fn check_date(rule: Rule, wanted: Timetable, date: Date) fails Refusal {
 fn explain(rule: Rule, clash: YearClash) -> Refusal {
   match rule {
     :cycle(cycle) => :interval_drifts(1m * cycle.interval, clash)
+    :days_from_end(_) => :depends_on_leap_year(clash)
     :either(a, b) | :both(a, b) | :without(a, b) => {
       differs = a.fires_at(clash.fires_on, clash.at) != a.fires_at(clash.skips, clash.at)
       if differs { explain(a, clash) } else { explain(b, clash) }

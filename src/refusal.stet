@@ -8,6 +8,8 @@ pub type Refusal =
   | needs_both_day_fields(DayClash)
   // This interval doesn't divide a week evenly, as with every other week.
   | interval_drifts(Duration, YearClash)
+  // Days are counted back from the end of February.
+  | depends_on_leap_year(YearClash)
 
 // The schedule fires on one date, but skips another with the same day of the month, and another
 // with the same weekday. All three are in the same month, though not always in the same year.
@@ -24,6 +26,7 @@ pub Refusal is Shown {
         + "but not on {named(clash.skips_same_day)} or {named(clash.skips_same_weekday)}"
       :interval_drifts(interval, clash) => "an interval of {spelled(interval)} doesn't divide a "
         + "week evenly, so it drifts through the calendar: {clash.shown()}"
+      :depends_on_leap_year(clash) => "the end of February moves in leap years: {clash.shown()}"
     }
   }
 }

@@ -11,6 +11,7 @@ pub type Rule =
   | cycle(Cycle)
   | weekdays(Values)
   | days(Values)
+  | days_from_end(Values)
   | months(Values)
   | either(Rule, Rule)
   | both(Rule, Rule)
@@ -22,6 +23,7 @@ pub fn Rule.fires_at(self, date: Date, at: Time) -> Bool {
     :cycle(cycle) => cycle.covers(date, at)
     :weekdays(listed) => listed.has(CronDate.of(date).weekday)
     :days(listed) => listed.has(date.day)
+    :days_from_end(listed) => listed.has(day_from_end(date))
     :months(listed) => listed.has(date.month)
     :either(a, b) => a.fires_at(date, at) or b.fires_at(date, at)
     :both(a, b) => a.fires_at(date, at) and b.fires_at(date, at)
@@ -36,12 +38,15 @@ pub fn Rule.times_on(self, date: Date) -> Times {
     :cycle(cycle) => cycle.times_on(date)
     :weekdays(listed) => whole_day_if(listed.has(CronDate.of(date).weekday))
     :days(listed) => whole_day_if(listed.has(date.day))
+    :days_from_end(listed) => whole_day_if(listed.has(day_from_end(date)))
     :months(listed) => whole_day_if(listed.has(date.month))
     :either(a, b) => a.times_on(date).union(b.times_on(date))
     :both(a, b) => a.times_on(date).intersection(b.times_on(date))
     :without(a, b) => a.times_on(date).difference(b.times_on(date))
   }
 }
+
+fn day_from_end(date: Date) -> Int { time.days_in_month(date.year, date.month) - date.day + 1 }
 
 fn whole_day_if(is_wanted: Bool) -> Times {
   if is_wanted { Times.whole_day() } else { Times {} }
@@ -55,6 +60,6 @@ pub fn Rule.add_intervals(self, edit intervals: Set<Span>) {
       a.add_intervals(edit intervals)
       b.add_intervals(edit intervals)
     }
-    :daily(_) | :weekdays(_) | :days(_) | :months(_) => {}
+    :daily(_) | :weekdays(_) | :days(_) | :days_from_end(_) | :months(_) => {}
   }
 }

@@ -1,8 +1,8 @@
 // The exact lines that some schedules give.
 
 import cronlines {
-  Time, at, between, days, every, every_between, every_other_week, repeating, weekly_between,
-  months, weekdays, workdays, yearly,
+  Time, at, between, days, days_from_end, every, every_between, every_other_week, repeating,
+  weekly_between, months, weekdays, workdays, yearly,
 }
 import ./helpers { date, texts }
 
@@ -102,4 +102,10 @@ test "a repeating window is expressed when it keeps to the week" {
 test "both alternate weeks together are every week" {
   schedule = every_other_week(date("2027-01-04")).plus(every_other_week(date("2027-01-11")))
   expect texts(schedule) == ["* * * * *"]
+}
+
+test "the last day of the month is expressed if February is settled" {
+  last = at([Time(23)]).during(days_from_end([1]))
+  expect texts(last.except(months([:february]))) == ["0 23 31 * *", "0 23 30 4,6,9,11 *"]
+  expect texts(days_from_end([1]).plus(days([28])).during(months([:february]))) == ["* * 28,29 2 *"]
 }

@@ -26,6 +26,7 @@ type Wish =
   | every_other_week(Date)
   | weekdays(List<Weekday>)
   | days(List<DayOfMonth>)
+  | days_from_end(List<DayOfMonth>)
   | months(List<Month>)
   | plus(Wish, Wish)
   | during(Wish, Wish)
@@ -45,6 +46,7 @@ fn Wish.schedule(self) -> Schedule {
     :every_other_week(starting) => cronlines.every_other_week(starting)
     :weekdays(listed) => cronlines.weekdays(listed)
     :days(listed) => cronlines.days(listed)
+    :days_from_end(listed) => cronlines.days_from_end(listed)
     :months(listed) => cronlines.months(listed)
     :plus(a, b) => a.schedule().plus(b.schedule())
     :during(a, b) => a.schedule().during(b.schedule())
@@ -79,6 +81,7 @@ fn Wish.wants(self, date: Date, now: Time) -> Bool {
     :every_other_week(starting) => time.days_between(starting, date).floor_div(7) % 2 == 0
     :weekdays(listed) => listed.any(weekday => iso_number(weekday) == date.weekday())
     :days(listed) => listed.has(date.day)
+    :days_from_end(listed) => listed.has(time.days_between(date, date.year_month().last_day()) + 1)
     :months(listed) =>
       listed.any(month => month.name == time.month_names[date.month - 1].lower_ascii())
     :plus(a, b) => a.wants(date, now) or b.wants(date, now)
@@ -143,6 +146,11 @@ fn expect_true_reason(wish: Wish, refusal: Refusal) {
     }
     :interval_drifts(interval, clash) => {
       expect 10_080 % (interval / 1m) != 0
+      expect_year_clash(wish, clash)
+    }
+    :depends_on_leap_year(clash) => {
+      expect time.days_in_month(clash.fires_on.year, 2) != time.days_in_month(clash.skips.year, 2)
+      expect clash.skips.month == 2
       expect_year_clash(wish, clash)
     }
   }

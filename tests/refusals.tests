@@ -1,8 +1,8 @@
 // Schedules that cron can't express, and what their users are told.
 
 import cronlines {
-  InvalidDuration, Time, at, days, every, every_between, every_other_week, repeating, weekdays,
-  workdays, yearly,
+  InvalidDuration, Time, at, days, days_from_end, every, every_between, every_other_week, repeating,
+  weekdays, workdays, yearly,
 }
 import ./helpers { date, reason }
 
@@ -39,6 +39,12 @@ test "every other week is refused" {
     == "an interval of 14 days doesn't divide a week evenly, so it drifts through the calendar: "
       + "the schedule fires at 09:00 on Monday 2029-01-01 but not on Monday 2024-01-01, and cron "
       + "can't tell those dates apart"
+}
+
+test "the last day of every month is refused" {
+  expect reason(at([Time(23)]).during(days_from_end([1])))
+    == "the end of February moves in leap years: the schedule fires at 23:00 on Wednesday "
+      + "2029-02-28 but not on Wednesday 2024-02-28, and cron can't tell those dates apart"
 }
 
 test "a refusal names the interval that's at fault" {
