@@ -1,14 +1,70 @@
 // Merges products that share no minute into fewer that have the same minutes.
 
-import ./product { Days, Product }
+import ./field { Field }
+import ./product { Days, Product, every_day }
 import ./values { Values }
 
 // The two day fields count as one.
 type Axis = minutes | hours | days | months
 
+table Cut    | axis: Axis {
+  by_minute  | :minutes
+  by_hour    | :hours
+  by_weekday | :days
+  by_day     | :days
+  by_month   | :months
+}
+
 // Returns as few products as it can find, in order of their first times.
+//
+// One merge can get in the way of two better ones. So this keeps cutting the products up along one
+// field and merging the others first, for as long as that leaves fewer.
 pub fn fewest(take products: List<Product>) -> List<Product> {
-  settle(products, Axis.all).sorted_by(reading_order)
+  var best = settle(products, Axis.all)
+  loop {
+    decreases best.size
+
+    before = best.size
+    for cut in Cut.all {
+      cut_up = best.flat_map(product => pieces(product, cut))
+      for order in orders_ending_with(cut.axis) {
+        candidate = settle(cut_up, order)
+        if candidate.size < best.size { best = candidate }
+      }
+    }
+
+    if best.size >= before { return best.sorted_by(reading_order) }
+  }
+}
+
+fn orders_ending_with(last: Axis) -> List<List<Axis>> {
+  [a, b, c] = Axis.all.filter(axis => axis != last) else panic("there are four axes")
+  [
+    [a, b, c, last],
+    [a, c, b, last],
+    [b, a, c, last],
+    [b, c, a, last],
+    [c, a, b, last],
+    [c, b, a, last],
+  ]
+}
+
+// Cuts a product into one for each value of a field. One that uses both day fields can't be cut by
+// either, since its pieces would fire together on a date that matches both.
+fn pieces(product: Product, cut: Cut) -> List<Product> {
+  Product { minutes, hours, days, months } = product
+  match cut {
+    :by_minute => minutes.singles().map(minute => Product { ..product, minutes: minute })
+    :by_hour => hours.singles().map(hour => Product { ..product, hours: hour })
+    :by_month => months.singles().filter_map(month => product.with_dates(days, month))
+    :by_day if days.of_week.is_empty() =>
+      days.of_month.singles().filter_map(day => product.with_dates(Days { of_month: day }, months))
+    :by_weekday if days.of_month.is_empty() or days == every_day => {
+      weekdays = if days == every_day { Field.weekday.all_values() } else { days.of_week }
+      weekdays.singles().map(weekday => Product { ..product, days: Days { of_week: weekday } })
+    }
+    :by_day | :by_weekday => [product]
+  }
 }
 
 fn reading_order(product: Product) -> List<List<values.Value>> {

@@ -10,7 +10,7 @@ import ./values { Values }
 pub data Days { of_month: Values = Values {}, of_week: Values = Values {} }
 
 const all_months: [MonthNumber; 12] = [1, 2, 3, 4, 5, 6, 7, 8, 9, 10, 11, 12]
-const every_day = Days { of_month: Field.day.all_values() }
+pub const every_day = Days { of_month: Field.day.all_values() }
 
 // Leaves out the days that a month of this length doesn't have. What's left is spelled in just one
 // way, so that equal sets compare as equal.
@@ -39,6 +39,19 @@ pub fn Product.union(self, other: Product) -> Product {
     days: @days.union(other.days).within(longest_of(months)),
     months,
   }
+}
+
+// Returns the product with other dates, or none if they never come round.
+pub fn Product.with_dates(self, days: Days, months: Values) -> Product? {
+  var kept = Values {}
+  for month in all_months {
+    if months.has(month) and days.within(longest(month)) != Days {} {
+      kept = kept.union(Values.only(month))
+    }
+  }
+
+  if kept.is_empty() { return none }
+  Product { ..self, days: days.within(longest_of(kept)), months: kept }
 }
 
 // Returns one product with just the dates of two that have the same times, if there is one. They

@@ -40,3 +40,6 @@ pub fn Values.list(self) -> List<Value> {
 
   values
 }
+
+// Returns a set for each value.
+pub fn Values.singles(self) -> List<Values> { @list().map(value => Values.only(value)) }

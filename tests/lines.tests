@@ -109,3 +109,19 @@ test "the last day of the month is expressed if February is settled" {
   expect texts(last.except(months([:february]))) == ["0 23 31 * *", "0 23 30 4,6,9,11 *"]
   expect texts(days_from_end([1]).plus(days([28])).during(months([:february]))) == ["* * 28,29 2 *"]
 }
+
+test "times are grouped by minute when that takes fewer lines than by hour" {
+  schedule = at([Time(8), Time(9), Time(9, 30), Time(10, 30)])
+  expect texts(schedule) == ["0 8,9 * * *", "30 9,10 * * *"]
+}
+
+test "times are grouped by weekday when that takes fewer lines than by time" {
+  mondays = between(Time(9), Time(12)).during(weekdays([:monday]))
+  tuesdays = between(Time(10), Time(13)).during(weekdays([:tuesday]))
+  expect texts(mondays.plus(tuesdays)) == ["* 9-11 * * 1", "* 10-12 * * 2"]
+}
+
+test "times are grouped by month when that takes fewer lines than by day" {
+  schedule = days([1, 2]).during(months([:may])).plus(days([2, 3]).during(months([:june])))
+  expect texts(schedule) == ["* * 1,2 5 *", "* * 2,3 6 *"]
+}
