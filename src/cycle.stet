@@ -10,7 +10,19 @@ pub type Span = Int where 1 <= it <= 1 << 35
 // One of its windows starts at `from` on `date`, and the others come before and after that one.
 pub data Cycle { date: Date, from: Time, length: Span, interval: Span }
 
-pub fn Cycle.covers(self, date: Date, at: Time) -> Bool { @phase(date, at) < @length }
+pub spec fn Cycle.wants(self, date: Date, at: Time) -> Bool {
+  (minute_number(date, at) - minute_number(@date, @from)).floor_mod(@interval) < @length
+}
+
+spec fn minute_number(date: Date, at: Time) -> Int {
+  time.epoch_day(date) * 1440 + at.hour * 60 + at.minute
+}
+
+pub fn Cycle.covers(self, date: Date, at: Time) -> Bool {
+  claim result == @wants(date, at)
+
+  @phase(date, at) < @length
+}
 
 // Returns how many minutes ago the latest window started.
 fn Cycle.phase(self, date: Date, at: Time) -> Int {
@@ -19,8 +31,21 @@ fn Cycle.phase(self, date: Date, at: Time) -> Int {
 }
 
 pub fn Cycle.times_on(self, date: Date) -> Times {
+  claim every at: Time { result.has(at) == @wants(date, at) }
+
   var times = Times {}, start = -@phase(date, Time(0))
   while start < minutes_per_day {
+    invariant (minute_number(date, Time(0)) + start - minute_number(@date, @from)).floor_mod(
+      @interval
+    ) == 0
+    invariant every at: Time {
+      if at.since_midnight() < start { times.has(at) == @wants(date, at) }
+    }
+
+    invariant every at: Time {
+      if times.has(at) { @wants(date, at) }
+    }
+
     decreases minutes_per_day - start
 
     times.add_range(start, start + @length)

@@ -17,7 +17,24 @@ pub type Rule =
   | both(Rule, Rule)
   | without(Rule, Rule)
 
+// What a rule means, for claims to use.
+pub spec fn Rule.wants(self, date: Date, at: Time) -> Bool {
+  match self {
+    :daily(times) => times.has(at)
+    :cycle(cycle) => cycle.wants(date, at)
+    :weekdays(listed) => listed.has(time.weekday_of(date) % 7)
+    :days(listed) => listed.has(date.day)
+    :days_from_end(listed) => listed.has(time.month_length(date.year, date.month) + 1 - date.day)
+    :months(listed) => listed.has(date.month)
+    :either(a, b) => a.wants(date, at) or b.wants(date, at)
+    :both(a, b) => a.wants(date, at) and b.wants(date, at)
+    :without(a, b) => a.wants(date, at) and not b.wants(date, at)
+  }
+}
+
 pub fn Rule.fires_at(self, date: Date, at: Time) -> Bool {
+  claim result == @wants(date, at)
+
   match self {
     :daily(times) => times.has(at)
     :cycle(cycle) => cycle.covers(date, at)
@@ -33,6 +50,8 @@ pub fn Rule.fires_at(self, date: Date, at: Time) -> Bool {
 
 // Returns all the times at which the rule fires on one date.
 pub fn Rule.times_on(self, date: Date) -> Times {
+  claim every at: Time { result.has(at) == @wants(date, at) }
+
   match self {
     :daily(times) => times
     :cycle(cycle) => cycle.times_on(date)

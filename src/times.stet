@@ -6,7 +6,11 @@ import ./values { Values }
 // It holds the minutes of each hour.
 pub data Times { by_hour: [Values; 24] = [Values {}; 24] }
 
-pub fn Times.whole_day() -> Times { Times { by_hour: [Values.range(0, 59); 24] } }
+pub fn Times.whole_day() -> Times {
+  claim every at: Time { result.has(at) }
+
+  Times { by_hour: [Values.range(0, 59); 24] }
+}
 
 pub fn Times.matching(is_wanted: pure fn(Time) -> Bool) -> Times {
   var times = Times {}
@@ -26,17 +30,27 @@ pub fn Times.has(self, at: Time) -> Bool { @by_hour[at.hour].has(at.minute) }
 // Adds the times from `from` up to `until`, in minutes since midnight. Either may be on another
 // day.
 pub fn Times.add_range(edit self, from: Int, until: Int) {
+  claim every at: Time {
+    @has(at) == ((old self).has(at) or from <= at.since_midnight() < until)
+  }
+
   first = max(from, 0)
   end = min(until, minutes_per_day)
   if first >= end { return }
 
-  for hour in first / 60..=(end - 1) / 60 {
+  for hour in first / 60..end.ceil_div(60) {
+    invariant every at: Time {
+      @has(at) == ((old self).has(at) or at.hour < hour and from <= at.since_midnight() < until)
+    }
+
     minutes = Values.range(max(first - hour * 60, 0), min(end - 1 - hour * 60, 59))
     @by_hour[hour] = @by_hour[hour].union(minutes)
   }
 }
 
 pub fn Times.union(self, other: Times) -> Times {
+  claim every at: Time { result.has(at) == (@has(at) or other.has(at)) }
+
   var times = self
   for hour in 0..24 {
     times.by_hour[hour] = @by_hour[hour].union(other.by_hour[hour])
@@ -46,6 +60,8 @@ pub fn Times.union(self, other: Times) -> Times {
 }
 
 pub fn Times.intersection(self, other: Times) -> Times {
+  claim every at: Time { result.has(at) == (@has(at) and other.has(at)) }
+
   var times = self
   for hour in 0..24 {
     times.by_hour[hour] = @by_hour[hour].intersection(other.by_hour[hour])
@@ -55,6 +71,8 @@ pub fn Times.intersection(self, other: Times) -> Times {
 }
 
 pub fn Times.difference(self, other: Times) -> Times {
+  claim every at: Time { result.has(at) == (@has(at) and not other.has(at)) }
+
   var times = self
   for hour in 0..24 {
     times.by_hour[hour] = @by_hour[hour].difference(other.by_hour[hour])
@@ -65,6 +83,11 @@ pub fn Times.difference(self, other: Times) -> Times {
 
 // Returns the earliest time in the set.
 pub fn Times.first(self) -> Time? {
+  claim if result is some(at) { @has(at) }
+  claim if result is none {
+    every at: Time { not @has(at) }
+  }
+
   for hour, minutes in @by_hour {
     if minutes.first() is some(minute) and minute < 60 { return Time(hour, minute) }
   }

@@ -4,16 +4,29 @@ pub type Value = Int where 0 <= it <= 63
 
 pub data Values { bits: u64 = 0 }
 
-pub fn Values.only(value: Value) -> Values { Values { bits: u64(1) << value } }
+pub fn Values.only(value: Value) -> Values {
+  claim every each: Value { result.has(each) == (each == value) }
+
+  Values { bits: u64(1) << value }
+}
 
 pub fn Values.of(values: [Value]) -> Values {
+  claim every each: Value { result.has(each) == values.has(each) }
+
   var set = Values {}
-  for value in values { set = set.union(Values.only(value)) }
+  for index, value in values {
+    invariant every each: Value { set.has(each) == values[..index].has(each) }
+
+    set = set.union(Values.only(value))
+  }
+
   set
 }
 
 // Returns the values from `first` to `last`, including both.
 pub fn Values.range(first: Value, last: Value) -> Values {
+  claim every each: Value { result.has(each) == (first <= each <= last) }
+
   Values { bits: (u64.max_value() <<% first) & (u64.max_value() >> (63 - last)) }
 }
 
@@ -23,13 +36,32 @@ pub fn Values.is_empty(self) -> Bool { @bits == 0 }
 
 pub fn Values.count(self) -> Int { @bits.count_ones() }
 
-pub fn Values.first(self) -> Value? { Value.of(@bits.trailing_zeros()) }
+pub fn Values.first(self) -> Value? {
+  claim if result is some(first) { @has(first) }
+  claim every each: Value {
+    if @has(each) { result is some(first) and first <= each }
+  }
 
-pub fn Values.union(self, other: Values) -> Values { Values { bits: @bits | other.bits } }
+  Value.of(@bits.trailing_zeros())
+}
 
-pub fn Values.intersection(self, other: Values) -> Values { Values { bits: @bits & other.bits } }
+pub fn Values.union(self, other: Values) -> Values {
+  claim every each: Value { result.has(each) == (@has(each) or other.has(each)) }
 
-pub fn Values.difference(self, other: Values) -> Values { Values { bits: @bits & ~other.bits } }
+  Values { bits: @bits | other.bits }
+}
+
+pub fn Values.intersection(self, other: Values) -> Values {
+  claim every each: Value { result.has(each) == (@has(each) and other.has(each)) }
+
+  Values { bits: @bits & other.bits }
+}
+
+pub fn Values.difference(self, other: Values) -> Values {
+  claim every each: Value { result.has(each) == (@has(each) and not other.has(each)) }
+
+  Values { bits: @bits & ~other.bits }
+}
 
 // Returns the values in rising order.
 pub fn Values.list(self) -> List<Value> {
