@@ -142,14 +142,24 @@ pub fn Schedule.except(take self, take other: Schedule) -> Schedule {
   Schedule { rule: :without(@rule, other.rule) }
 }
 
+pub spec fn Schedule.wants(self, date: Date, now: Time) -> Bool { @rule.wants(date, now) }
+
 // Says whether the schedule asks for that minute.
 pub fn Schedule.fires_at(self, date: Date, time_of_day: Time) -> Bool {
+  claim result == @wants(date, time_of_day)
+
   @rule.fires_at(date, time_of_day)
 }
 
 // Returns cron lines that together fire at exactly the schedule's minutes, no two of them at the
 // same minute. A schedule that never fires has no lines.
 pub fn Schedule.cron_lines(self) -> List<Line> fails Refusal {
+  claim if succeeds {
+    every date: Date, now: Time {
+      result.count(each => each.fires_at(date, now)) == if @wants(date, now) { 1 } else { 0 }
+    }
+  }
+
   wanted = Timetable.of(@rule)
   drift.check_every_year(@rule, wanted)
   lines = merge.fewest(split.into_products(wanted)).map(product => product.line())

@@ -1,18 +1,32 @@
 // The last check of an answer, which takes nothing on trust from splitting and merging.
 
-import ./calendar { CronDate }
+import ./calendar { CronDate, Time }
 import ./line { Line }
 import ./times { Times }
 import ./timetable { Timetable }
 
+pub spec fn firings(lines: [Line], date: CronDate, at: Time) -> Int {
+  lines.count(line => line.matches_date(date) and line.matches_time(at))
+}
+
 // Says whether one line fires at each wanted minute, and none at any other.
 pub fn is_exact(lines: [Line], wanted: Timetable) -> Bool {
+  claim if result {
+    every date: CronDate, at: Time { firings(lines, date, at) == Int(wanted.on(date).has(at)) }
+  }
+
   CronDate.all().all(date => is_exact_on(date, lines, wanted.on(date)))
 }
 
 fn is_exact_on(date: CronDate, lines: [Line], wanted: Times) -> Bool {
+  claim if result {
+    every at: Time { firings(lines, date, at) == Int(wanted.has(at)) }
+  }
+
   var fired = Times {}
-  for line in lines {
+  for index, line in lines {
+    invariant every at: Time { firings(lines[..index], date, at) == Int(fired.has(at)) }
+
     if not line.matches_date(date) { continue }
     times = line.times()
     if fired.intersection(times) != Times {} { return false }

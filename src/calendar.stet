@@ -69,10 +69,26 @@ pub fn CronDate.of(date: Date) -> CronDate {
 }
 
 pub fn CronDate.all() -> List<CronDate> {
+  claim every date: CronDate { result.has(date) }
+
   var dates = List<CronDate>()
-  for month in 1..=12 {
-    for day in 1..=longest(month) {
-      for weekday in 0..7 { dates.push(CronDate { month, day, weekday }) }
+  for month in 1..13 {
+    invariant every date: CronDate {
+      if date.month < month { dates.has(date) }
+    }
+
+    for day in 1..longest(month) + 1 {
+      invariant every date: CronDate {
+        if (date.month, date.day) < (month, day) { dates.has(date) }
+      }
+
+      for weekday in 0..7 {
+        invariant every date: CronDate {
+          if (date.month, date.day, date.weekday) < (month, day, weekday) { dates.has(date) }
+        }
+
+        dates.push(CronDate { month, day, weekday })
+      }
     }
   }
 

@@ -21,7 +21,86 @@ fn YearKind.of(year: Year, intervals: [Span]) -> YearKind {
   }
 }
 
+spec fn agrees_on(rule: Rule, wanted: Timetable, date: Date) -> Bool {
+  every at: Time { rule.wants(date, at) == wanted.on(CronDate.of(date)).has(at) }
+}
+
+spec fn agrees_in(rule: Rule, wanted: Timetable, year: Int) -> Bool {
+  every date: Date {
+    if date.year == year { agrees_on(rule, wanted, date) }
+  }
+}
+
+// Says whether two dates are at the same point in an interval.
+spec fn in_phase(a: Date, b: Date, interval: Span) -> Bool {
+  ((time.epoch_day(a) - time.epoch_day(b)) * minutes_per_day).floor_mod(interval) == 0
+}
+
+proof fn like_dates_fire_alike(rule: Rule, a: Date, b: Date, at: Time) {
+  require CronDate.of(a) == CronDate.of(b)
+  require time.month_length(a.year, a.month) == time.month_length(b.year, b.month)
+  require every interval: Span {
+    if rule.has_interval(interval) { in_phase(a, b, interval) }
+  }
+
+  claim rule.wants(a, at) == rule.wants(b, at)
+}
+
+proof fn like_years_are_in_phase(intervals: [Span], a: Date, b: Date, interval: Span) {
+  require intervals.has(interval), a.month == b.month, a.day == b.day
+  require YearKind.of(a.year, intervals) == YearKind.of(b.year, intervals)
+
+  claim in_phase(a, b, interval)
+
+  start_a = time.epoch_day(Date { year: a.year, month: 1, day: 1 })
+  start_b = time.epoch_day(Date { year: b.year, month: 1, day: 1 })
+  prove time.epoch_day(a) - time.epoch_day(b) == start_a - start_b
+  prove (start_a * minutes_per_day).floor_mod(interval)
+    == (start_b * minutes_per_day).floor_mod(interval)
+}
+
+proof fn like_years_agree(
+  rule: Rule,
+  wanted: Timetable,
+  intervals: [Span],
+  checked: Year,
+  other: Year,
+) {
+  require intervals.has(minutes_per_week)
+  require every interval: Span {
+    if rule.has_interval(interval) { intervals.has(interval) }
+  }
+
+  require YearKind.of(checked, intervals) == YearKind.of(other, intervals)
+  require agrees_in(rule, wanted, checked)
+
+  claim agrees_in(rule, wanted, other)
+
+  prove every date: Date {
+    if date.year == other { agrees_on(rule, wanted, date) }
+  } by {
+    if date.year == other {
+      twin = Date { ..date, year: checked }
+      prove every interval in intervals { in_phase(twin, date, interval) } by {
+        like_years_are_in_phase(intervals, twin, date, interval)
+      }
+
+      prove in_phase(twin, date, minutes_per_week)
+      prove CronDate.of(twin) == CronDate.of(date)
+      prove every at: Time { rule.wants(twin, at) == rule.wants(date, at) } by {
+        like_dates_fire_alike(rule, twin, date, at)
+      }
+
+      prove agrees_on(rule, wanted, twin)
+    }
+  }
+}
+
 pub fn check_every_year(rule: Rule, wanted: Timetable) fails Refusal {
+  claim if succeeds {
+    every date: Date, at: Time { rule.wants(date, at) == wanted.on(CronDate.of(date)).has(at) }
+  }
+
   var found = Set<Span>()
   found.add(minutes_per_week)
   rule.add_intervals(edit found)
@@ -30,20 +109,54 @@ pub fn check_every_year(rule: Rule, wanted: Timetable) fails Refusal {
   // The years before the examples come last, so that a refusal's dates are usually close together.
   var checked = Set<YearKind>()
   for count in 0..year_count {
+    invariant every year: Year {
+      if checked.has(YearKind.of(year, intervals)) { agrees_in(rule, wanted, year) }
+    }
+
+    invariant every year: Year {
+      if (year - first_example_year).floor_mod(year_count) < count { agrees_in(rule, wanted, year) }
+    }
+
     year = (first_example_year + count) % year_count
-    if checked.add(YearKind.of(year, intervals)) { check_year(rule, wanted, year) }
+    kind = YearKind.of(year, intervals)
+    if checked.has(kind) { continue }
+
+    check_year(rule, wanted, year)
+    prove every other: Year {
+      if YearKind.of(other, intervals) == kind { agrees_in(rule, wanted, other) }
+    } by {
+      if YearKind.of(other, intervals) == kind {
+        like_years_agree(rule, wanted, intervals, year, other)
+      }
+    }
+
+    checked.add(kind)
   }
 }
 
 fn check_year(rule: Rule, wanted: Timetable, year: Year) fails Refusal {
-  for month in 1..=12 {
-    for day in 1..=time.days_in_month(year, month) {
+  claim if succeeds { agrees_in(rule, wanted, year) }
+
+  for month in 1..13 {
+    invariant every date: Date {
+      if date.year == year and date.month < month { agrees_on(rule, wanted, date) }
+    }
+
+    for day in 1..time.days_in_month(year, month) + 1 {
+      invariant every date: Date {
+        if date.year == year and (date.month, date.day) < (month, day) {
+          agrees_on(rule, wanted, date)
+        }
+      }
+
       check_date(rule, wanted, Date { year, month, day })
     }
   }
 }
 
 fn check_date(rule: Rule, wanted: Timetable, date: Date) fails Refusal {
+  claim if succeeds { agrees_on(rule, wanted, date) }
+
   seen_as = CronDate.of(date)
   usual = wanted.on(seen_as)
   actual = rule.times_on(date)

@@ -47,6 +47,8 @@ internal fn Line.matches_time(self, at: Time) -> Bool {
 
 // Returns the times at which the line fires on any date that it matches.
 internal fn Line.times(self) -> Times {
+  claim every at: Time { result.has(at) == @matches_time(at) }
+
   var times = Times {}
   for hour in 0..24 {
     if @hours.has(hour) { times.by_hour[hour] = @minutes }

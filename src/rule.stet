@@ -71,8 +71,22 @@ fn whole_day_if(is_wanted: Bool) -> Times {
   if is_wanted { Times.whole_day() } else { Times {} }
 }
 
+// Says whether any of the rule's cycles has this interval.
+pub spec fn Rule.has_interval(self, interval: Int) -> Bool {
+  match self {
+    :cycle(cycle) => cycle.interval == interval
+    :either(a, b) | :both(a, b) | :without(a, b) =>
+      a.has_interval(interval) or b.has_interval(interval)
+    :daily(_) | :weekdays(_) | :days(_) | :days_from_end(_) | :months(_) => false
+  }
+}
+
 // Adds the interval of each of the rule's cycles.
 pub fn Rule.add_intervals(self, edit intervals: Set<Span>) {
+  claim every each: Span {
+    intervals.has(each) == ((old intervals).has(each) or @has_interval(each))
+  }
+
   match self {
     :cycle(cycle) => intervals.add(cycle.interval)
     :either(a, b) | :both(a, b) | :without(a, b) => {
