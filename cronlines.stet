@@ -142,7 +142,13 @@ pub fn Schedule.except(take self, take other: Schedule) -> Schedule {
   Schedule { rule: :without(@rule, other.rule) }
 }
 
+// What a schedule means, for claims to use.
 pub spec fn Schedule.wants(self, date: Date, now: Time) -> Bool { @rule.wants(date, now) }
+
+// Says whether the dates in a refusal show what it says that they do.
+pub spec fn Schedule.is_refused_for(self, reason: Refusal) -> Bool {
+  refusal.is_true(reason, @rule)
+}
 
 // Says whether the schedule asks for that minute.
 pub fn Schedule.fires_at(self, date: Date, time_of_day: Time) -> Bool {
@@ -159,6 +165,8 @@ pub fn Schedule.cron_lines(self) -> List<Line> fails Refusal {
       result.count(each => each.fires_at(date, now)) == if @wants(date, now) { 1 } else { 0 }
     }
   }
+
+  claim if fails reason { @is_refused_for(reason) }
 
   wanted = Timetable.of(@rule)
   drift.check_every_year(@rule, wanted)

@@ -100,6 +100,8 @@ pub const first_example_year = 2024
 
 // Returns a real date that looks like this to cron.
 pub fn CronDate.example(self) -> Date {
+  claim CronDate.of(result) == self
+
   for year in first_example_year..first_example_year + 28 {
     if Date.of(year, @month, @day) is some(date) and CronDate.of(date) == self { return date }
   }

@@ -3,7 +3,7 @@
 import time { Date, Year }
 import ./calendar { CronDate, Time, first_example_year, minutes_per_day, minutes_per_week }
 import ./cycle { Span }
-import ./refusal { Refusal, YearClash }
+import ./refusal { Refusal, YearClash, is_true }
 import ./rule { Rule }
 import ./timetable { Timetable }
 
@@ -97,6 +97,9 @@ proof fn like_years_agree(
 }
 
 pub fn check_every_year(rule: Rule, wanted: Timetable) fails Refusal {
+  proved require wanted.is_taken_from(rule)
+
+  claim if fails reason { is_true(reason, rule) }
   claim if succeeds {
     every date: Date, at: Time { rule.wants(date, at) == wanted.on(CronDate.of(date)).has(at) }
   }
@@ -135,6 +138,9 @@ pub fn check_every_year(rule: Rule, wanted: Timetable) fails Refusal {
 }
 
 fn check_year(rule: Rule, wanted: Timetable, year: Year) fails Refusal {
+  proved require wanted.is_taken_from(rule)
+
+  claim if fails reason { is_true(reason, rule) }
   claim if succeeds { agrees_in(rule, wanted, year) }
 
   for month in 1..13 {
@@ -155,6 +161,9 @@ fn check_year(rule: Rule, wanted: Timetable, year: Year) fails Refusal {
 }
 
 fn check_date(rule: Rule, wanted: Timetable, date: Date) fails Refusal {
+  proved require wanted.is_taken_from(rule)
+
+  claim if fails reason { is_true(reason, rule) }
   claim if succeeds { agrees_on(rule, wanted, date) }
 
   seen_as = CronDate.of(date)
@@ -163,16 +172,18 @@ fn check_date(rule: Rule, wanted: Timetable, date: Date) fails Refusal {
   if actual == usual { return }
 
   if usual.difference(actual).first() is some(at) {
-    fail explain(rule, YearClash { at, fires_on: seen_as.example(), skips: date })
+    fail explain(rule, YearClash { at, fires_on: wanted.example(seen_as), skips: date })
   }
 
   if actual.difference(usual).first() is some(at) {
-    fail explain(rule, YearClash { at, fires_on: date, skips: seen_as.example() })
+    fail explain(rule, YearClash { at, fires_on: date, skips: wanted.example(seen_as) })
   }
 }
 
 // Follows the difference between the clash's two dates down to the part of the rule that causes it.
 fn explain(rule: Rule, clash: YearClash) -> Refusal {
+  claim result is :interval_drifts(_, shown) | :depends_on_leap_year(shown) and shown == clash
+
   match rule {
     :cycle(cycle) => :interval_drifts(1m * cycle.interval, clash)
     :days_from_end(_) => :depends_on_leap_year(clash)

@@ -1,6 +1,7 @@
 // Why no set of cron lines can express a schedule. Each reason comes with dates that show it.
 
 import time { Date }
+import ./rule { Rule }
 import ./calendar { CronDate, Time, Weekday, minutes_per_day }
 
 pub type Refusal =
@@ -17,6 +18,25 @@ pub data DayClash { at: Time, fires_on: Date, skips_same_day: Date, skips_same_w
 
 // The schedule fires on one date, but skips another with the same month, day and weekday.
 pub data YearClash { at: Time, fires_on: Date, skips: Date }
+
+// Says whether the reason's dates show what it says that they do.
+pub spec fn is_true(reason: Refusal, rule: Rule) -> Bool {
+  match reason {
+    :needs_both_day_fields(DayClash { at, fires_on, skips_same_day, skips_same_weekday }) =>
+      rule.wants(fires_on, at)
+        and not rule.wants(skips_same_day, at)
+        and not rule.wants(skips_same_weekday, at)
+        and skips_same_day.month == fires_on.month == skips_same_weekday.month
+        and skips_same_day.day == fires_on.day
+        and time.weekday_of(skips_same_weekday) == time.weekday_of(fires_on)
+    :interval_drifts(_, clash) | :depends_on_leap_year(clash) => rule.wants(
+      clash.fires_on, clash.at,
+    )
+      and not rule.wants(clash.skips, clash.at)
+      and (clash.skips.month, clash.skips.day) == (clash.fires_on.month, clash.fires_on.day)
+      and time.weekday_of(clash.skips) == time.weekday_of(clash.fires_on)
+  }
+}
 
 pub Refusal is Shown {
   fn text(self) -> Text {

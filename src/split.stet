@@ -10,6 +10,10 @@ import ./values { Values }
 // Each product is for one hour of one month. A time that's wanted both on some days of the month
 // and on some weekdays gets one product for both, since two lines would fire twice when they met.
 pub fn into_products(wanted: Timetable) -> List<Product> fails Refusal {
+  claim if fails reason {
+    reason is :needs_both_day_fields(clash) and is_in(clash, wanted)
+  }
+
   if find_clash(wanted) is some(clash) { fail :needs_both_day_fields(clash) }
 
   var products = List<Product>()
@@ -73,8 +77,21 @@ fn MonthPlan.days_at(self, at: Time) -> Days {
   days.within(longest(@month))
 }
 
+spec fn is_in(clash: DayClash, wanted: Timetable) -> Bool {
+  fired = CronDate.of(clash.fires_on)
+  same_day = CronDate.of(clash.skips_same_day)
+  same_weekday = CronDate.of(clash.skips_same_weekday)
+  wanted.on(fired).has(clash.at)
+    and not wanted.on(same_day).has(clash.at)
+    and not wanted.on(same_weekday).has(clash.at)
+    and (same_day.month, same_day.day) == (fired.month, fired.day)
+    and (same_weekday.month, same_weekday.weekday) == (fired.month, fired.weekday)
+}
+
 // Looks for a wanted minute that neither day field can reach without bringing in an unwanted one.
 fn find_clash(wanted: Timetable) -> DayClash? {
+  claim if result is some(clash) { is_in(clash, wanted) }
+
   for month in 1..=12 {
     plan = MonthPlan.of(wanted, month)
     for day in 1..=longest(month) {
@@ -92,6 +109,8 @@ fn find_clash(wanted: Timetable) -> DayClash? {
 }
 
 fn clash_at(wanted: Timetable, date: CronDate, at: Time) -> DayClash {
+  claim if wanted.on(date).has(at) { is_in(result, wanted) }
+
   skipped =
     CronDate.all().filter(other => other.month == date.month and not wanted.on(other).has(at))
   same_day = skipped.first_where(other => other.day == date.day)
@@ -102,8 +121,8 @@ fn clash_at(wanted: Timetable, date: CronDate, at: Time) -> DayClash {
 
   DayClash {
     at,
-    fires_on: date.example(),
-    skips_same_day: same_day.example(),
-    skips_same_weekday: same_weekday.example(),
+    fires_on: wanted.example(date),
+    skips_same_day: wanted.example(same_day),
+    skips_same_weekday: wanted.example(same_weekday),
   }
 }

@@ -1,0 +1,35 @@
+// This file is only here for its proofs, and the package's users can't import it.
+
+import time { Date }
+import ./cronlines { Line, Refusal, Schedule, Time }
+
+spec fn is_wrong_at(lines: [Line], schedule: Schedule, date: Date, now: Time) -> Bool {
+  (any line in lines { line.fires_at(date, now) }) != schedule.wants(date, now)
+}
+
+// A schedule is only refused if no lines at all could do: any that you write get some minute wrong.
+pub proof fn no_lines_fit_a_refused_schedule(schedule: Schedule, lines: [Line]) {
+  claim if schedule.cron_lines() fails _ {
+    any date: Date, now: Time { is_wrong_at(lines, schedule, date, now) }
+  }
+
+  if schedule.cron_lines() fails reason { a_true_reason_rules_out(lines, schedule, reason) }
+}
+
+proof fn a_true_reason_rules_out(lines: [Line], schedule: Schedule, reason: Refusal) {
+  require schedule.is_refused_for(reason)
+
+  claim any date: Date, now: Time { is_wrong_at(lines, schedule, date, now) }
+
+  match reason {
+    :needs_both_day_fields(clash) => {
+      prove is_wrong_at(lines, schedule, clash.fires_on, clash.at)
+        or is_wrong_at(lines, schedule, clash.skips_same_day, clash.at)
+        or is_wrong_at(lines, schedule, clash.skips_same_weekday, clash.at)
+    }
+    :interval_drifts(_, clash) | :depends_on_leap_year(clash) => {
+      prove is_wrong_at(lines, schedule, clash.fires_on, clash.at)
+        or is_wrong_at(lines, schedule, clash.skips, clash.at)
+    }
+  }
+}
