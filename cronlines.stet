@@ -9,7 +9,7 @@ pub module
 import time { Date }
 import ./src/audit
 import ./src/calendar { minutes_per_day, minutes_per_week }
-import ./src/cycle { Cycle, Span }
+import ./src/cycle { Cycle, Span, minute_number, same_every_day }
 import ./src/drift
 import ./src/line
 import ./src/merge
@@ -55,6 +55,13 @@ pub fn at(times: [Time]) -> Schedule { daily(each => times.has(each)) }
 // the given date, which only lines it up: it also fires before then.
 pub fn every(interval: Duration, through: Time = Time(0), on: Date = a_monday) -> Schedule
     fails InvalidDuration {
+  claim if succeeds {
+    every date: Date, now: Time {
+      result.wants(date, now)
+        == ((minute_number(date, now) - minute_number(on, through)) % (interval / 1m) == 0)
+    }
+  }
+
   repeat(Cycle { date: on, from: through, length: 1, interval: span_of(interval) })
 }
 
@@ -129,16 +136,28 @@ pub fn yearly(month: Month, day: DayOfMonth) -> Schedule { months([month]).durin
 
 // The minutes that are in either schedule. One that's in both still fires only once.
 pub fn Schedule.plus(take self, take other: Schedule) -> Schedule {
+  claim every date: Date, now: Time {
+    result.wants(date, now) == ((old self).wants(date, now) or (old other).wants(date, now))
+  }
+
   Schedule { rule: :either(@rule, other.rule) }
 }
 
 // The minutes that are in both schedules.
 pub fn Schedule.during(take self, take other: Schedule) -> Schedule {
+  claim every date: Date, now: Time {
+    result.wants(date, now) == ((old self).wants(date, now) and (old other).wants(date, now))
+  }
+
   Schedule { rule: :both(@rule, other.rule) }
 }
 
 // The minutes of this schedule that aren't in the other.
 pub fn Schedule.except(take self, take other: Schedule) -> Schedule {
+  claim every date: Date, now: Time {
+    result.wants(date, now) == ((old self).wants(date, now) and not (old other).wants(date, now))
+  }
+
   Schedule { rule: :without(@rule, other.rule) }
 }
 
@@ -176,13 +195,24 @@ pub fn Schedule.cron_lines(self) -> List<Line> fails Refusal {
 }
 
 fn span_of(given: Duration) -> Span fails InvalidDuration {
+  claim fails == (given.micros() <= 0 or given.micros() % 60_000_000 != 0)
+  claim if succeeds { result * 60_000_000 == given.micros() }
+
   if given < 1m or given.round_down(1m) != given { fail InvalidDuration { given } }
   given / 1m
 }
 
 // A cycle that's the same on every day only has to be worked out once.
 fn repeat(cycle: Cycle) -> Schedule {
+  claim every date: Date, now: Time { result.wants(date, now) == cycle.wants(date, now) }
+
   is_daily = minutes_per_day % cycle.interval == 0
+  prove every date: Date, now: Time {
+    if is_daily { cycle.wants(date, now) == cycle.wants(cycle.date, now) }
+  } by {
+    if is_daily { same_every_day(cycle, date, now) }
+  }
+
   Schedule { rule: if is_daily { :daily(cycle.times_on(cycle.date)) } else { :cycle(cycle) } }
 }
 

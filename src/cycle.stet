@@ -14,7 +14,7 @@ pub spec fn Cycle.wants(self, date: Date, at: Time) -> Bool {
   (minute_number(date, at) - minute_number(@date, @from)).floor_mod(@interval) < @length
 }
 
-spec fn minute_number(date: Date, at: Time) -> Int {
+pub spec fn minute_number(date: Date, at: Time) -> Int {
   time.epoch_day(date) * 1440 + at.hour * 60 + at.minute
 }
 
@@ -53,4 +53,25 @@ pub fn Cycle.times_on(self, date: Date) -> Times {
   }
 
   times
+}
+
+pub proof fn same_every_day(cycle: Cycle, date: Date, at: Time) {
+  require minutes_per_day % cycle.interval == 0
+
+  claim cycle.wants(date, at) == cycle.wants(cycle.date, at)
+
+  intervals =
+    (time.epoch_day(date) - time.epoch_day(cycle.date)) * (minutes_per_day / cycle.interval)
+  prove minute_number(date, at) == minute_number(cycle.date, at) + intervals * cycle.interval
+  offset = minute_number(cycle.date, at) - minute_number(cycle.date, cycle.from)
+  whole_intervals_keep_the_phase(offset, intervals, cycle.interval)
+}
+
+proof fn whole_intervals_keep_the_phase(offset: Int, count: Int, interval: Int) {
+  require interval > 0
+
+  claim (offset + count * interval).floor_mod(interval) == offset.floor_mod(interval)
+
+  prove offset + count * interval
+    == (offset.floor_div(interval) + count) * interval + offset.floor_mod(interval)
 }
