@@ -19,22 +19,29 @@ table Cut    | axis: Axis {
 //
 // One merge can get in the way of two better ones. So this keeps cutting the products up along one
 // field and merging the others first, for as long as that leaves fewer.
-pub fn fewest(take products: List<Product>) -> List<Product> {
-  var best = settle(products, Axis.all)
+pub fn fewest(products: [Product]) -> List<Product> {
+  var best = regroup(products)
   loop {
     decreases best.size
 
-    before = best.size
-    for cut in Cut.all {
-      cut_up = best.flat_map(product => pieces(product, cut))
-      for order in orders_ending_with(cut.axis) {
-        candidate = settle(cut_up, order)
-        if candidate.size < best.size { best = candidate }
-      }
-    }
-
-    if best.size >= before { return best.sorted_by(reading_order) }
+    next = regroup(best)
+    if next.size >= best.size { return best.sorted_by(reading_order) }
+    best = next
   }
+}
+
+// Tries each cut with each order of merging, and returns the first with the fewest products.
+fn regroup(products: [Product]) -> List<Product> {
+  var best = settle(products, Axis.all)
+  for cut in Cut.all {
+    cut_up = products.flat_map(product => pieces(product, cut))
+    for order in orders_ending_with(cut.axis) {
+      candidate = settle(cut_up, order)
+      if candidate.size < best.size { best = candidate }
+    }
+  }
+
+  best
 }
 
 fn orders_ending_with(last: Axis) -> List<List<Axis>> {

@@ -1,0 +1,26 @@
+// Schedules that are far larger than a person would write.
+
+import cronlines { Month, Time, at, every, yearly }
+import random
+
+test "a schedule with different random times on every date is expressed" {
+  set_time_limit(120s)
+
+  var rng = random.new(1), schedule = at([])
+  for month in Month.all {
+    for day in 1..=31 {
+      times = List.filled_by(200, _ => Time(rng.below(24), rng.below(60)))
+      schedule = schedule.plus(at(times).during(yearly(month, day)))
+    }
+  }
+
+  // Each date needs at most a line for each hour.
+  expect 0 < schedule.cron_lines().size <= 366 * 24
+}
+
+test "hidden intervals that make every year different are followed to the end" {
+  set_time_limit(120s)
+
+  schedule = every(1h).plus(every(10_007h)).plus(every(10_009h))
+  expect schedule.cron_lines().map(line => "{line}") == ["0 * * * *"]
+}
