@@ -13,3 +13,11 @@
 4. If cron can express my schedule, I'm not refused, and the reason that I'm given for a refusal is true.
 5. A line means the same in any cron that has ranges and steps.
 6. I'm never given two lines that differ in only one field, where one line would do.
+
+## Other rules
+- A window whose end is the same as its start is the whole day, or for `weekly_between`, the whole week.
+- A minute belongs to its own calendar day. So 22:00 to 06:00 during Fridays is the start and the end of Friday, and Friday night needs `weekly_between`.
+- The date that lines up an interval or a repeating window isn't a start date. The schedule also fires before it, since cron can't wait for a date.
+- A day that a month doesn't have is skipped, and not moved to the month's end.
+- Lines come in order of their hours, and then their minutes. Sunday is written as 0.
+- `*/n` is only written where n divides the field evenly, and never in a day field.
