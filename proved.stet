@@ -23,11 +23,13 @@ proof fn a_true_reason_rules_out(lines: [Line], schedule: Schedule, reason: Refu
 
   match reason {
     :needs_both_day_fields(clash) => {
+      // A line matches the first date by one of its day fields, and so matches one of the others.
       prove is_wrong_at(lines, schedule, clash.fires_on, clash.at)
         or is_wrong_at(lines, schedule, clash.skips_same_day, clash.at)
         or is_wrong_at(lines, schedule, clash.skips_same_weekday, clash.at)
     }
     :interval_drifts(_, clash) | :depends_on_leap_year(clash) => {
+      // A line matches both dates or neither.
       prove is_wrong_at(lines, schedule, clash.fires_on, clash.at)
         or is_wrong_at(lines, schedule, clash.skips, clash.at)
     }

@@ -73,15 +73,7 @@ pub fn CronDate.all() -> List<CronDate> {
 
   var dates = List<CronDate>()
   for month in 1..13 {
-    invariant every date: CronDate {
-      if date.month < month { dates.has(date) }
-    }
-
     for day in 1..longest(month) + 1 {
-      invariant every date: CronDate {
-        if (date.month, date.day) < (month, day) { dates.has(date) }
-      }
-
       for weekday in 0..7 {
         invariant every date: CronDate {
           if (date.month, date.day, date.weekday) < (month, day, weekday) { dates.has(date) }

@@ -62,7 +62,6 @@ pub proof fn same_every_day(cycle: Cycle, date: Date, at: Time) {
 
   intervals =
     (time.epoch_day(date) - time.epoch_day(cycle.date)) * (minutes_per_day / cycle.interval)
-  prove minute_number(date, at) == minute_number(cycle.date, at) + intervals * cycle.interval
   offset = minute_number(cycle.date, at) - minute_number(cycle.date, cycle.from)
   whole_intervals_keep_the_phase(offset, intervals, cycle.interval)
 }
@@ -71,7 +70,4 @@ proof fn whole_intervals_keep_the_phase(offset: Int, count: Int, interval: Int) 
   require interval > 0
 
   claim (offset + count * interval).floor_mod(interval) == offset.floor_mod(interval)
-
-  prove offset + count * interval
-    == (offset.floor_div(interval) + count) * interval + offset.floor_mod(interval)
 }

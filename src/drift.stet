@@ -59,6 +59,7 @@ proof fn like_years_are_in_phase(intervals: [Span], a: Date, b: Date, interval: 
     == (start_b * minutes_per_day).floor_mod(interval)
 }
 
+// This is why only one year of each kind has to be checked.
 proof fn like_years_agree(
   rule: Rule,
   wanted: Timetable,
@@ -85,13 +86,12 @@ proof fn like_years_agree(
         like_years_are_in_phase(intervals, twin, date, interval)
       }
 
+      // The week is one of the intervals, so cron can't tell the date from its twin either.
       prove in_phase(twin, date, minutes_per_week)
       prove CronDate.of(twin) == CronDate.of(date)
       prove every at: Time { rule.wants(twin, at) == rule.wants(date, at) } by {
         like_dates_fire_alike(rule, twin, date, at)
       }
-
-      prove agrees_on(rule, wanted, twin)
     }
   }
 }
@@ -144,10 +144,6 @@ fn check_year(rule: Rule, wanted: Timetable, year: Year) fails Refusal {
   claim if succeeds { agrees_in(rule, wanted, year) }
 
   for month in 1..13 {
-    invariant every date: Date {
-      if date.year == year and date.month < month { agrees_on(rule, wanted, date) }
-    }
-
     for day in 1..time.days_in_month(year, month) + 1 {
       invariant every date: Date {
         if date.year == year and (date.month, date.day) < (month, day) {

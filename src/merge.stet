@@ -15,7 +15,7 @@ table Cut    | axis: Axis {
   by_month   | :months
 }
 
-// Returns as few products as it can find, in order of their first times.
+// Returns as few products as it can find, in order of their hours and minutes.
 //
 // One merge can get in the way of two better ones. So this keeps cutting the products up along one
 // field and merging the others first, for as long as that leaves fewer.

@@ -39,10 +39,6 @@ pub fn Times.add_range(edit self, from: Int, until: Int) {
   if first >= end { return }
 
   for hour in first / 60..end.ceil_div(60) {
-    invariant every at: Time {
-      @has(at) == ((old self).has(at) or at.hour < hour and from <= at.since_midnight() < until)
-    }
-
     minutes = Values.range(max(first - hour * 60, 0), min(end - 1 - hour * 60, 59))
     @by_hour[hour] = @by_hour[hour].union(minutes)
   }

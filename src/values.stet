@@ -14,11 +14,7 @@ pub fn Values.of(values: [Value]) -> Values {
   claim every each: Value { result.has(each) == values.has(each) }
 
   var set = Values {}
-  for index, value in values {
-    invariant every each: Value { set.has(each) == values[..index].has(each) }
-
-    set = set.union(Values.only(value))
-  }
+  for value in values { set = set.union(Values.only(value)) }
 
   set
 }
