@@ -54,13 +54,13 @@ Only the minutes matter, and not how they were built. So `every(7h)` is expresse
 These hold for every date from the year 0 to 9999.
 - If you get lines, one of them fires at each of the schedule's minutes, and none at any other. That they match the schedule on each month, day and weekday is checked on every call, which would panic and not return a wrong answer. That the match then holds in every year is proved.
 - If a schedule is refused, it fires on and skips the dates that the refusal gives, and no set of these lines could express it.
-- `every`, `plus`, `during` and `except` give the minutes that the table above says, and `Schedule.fires_at` answers by the same definition.
+- A schedule from `every` has just the minutes that are a whole number of intervals from its time and date. `plus`, `during` and `except` give the minutes that the table above says, and `Schedule.fires_at` answers by the same definition.
 
 The proofs are about a `Line`'s fields. These are only tested, against a plain model and the independent cron reader in `zone`:
 - A line's text has those fields, and cron reads it as `Line.fires_at` does.
-- The other calls in the table give the minutes that they say.
+- The other calls in the table give the minutes that they say, `every` has those defaults, and only invalid durations are rejected.
 - `cron_lines` doesn't panic, and a refusal names the right cause.
 - No two lines differ in just one field. The number of lines isn't always the smallest possible.
 
 ## Speed
-An ordinary schedule takes a few milliseconds, and one with different random times on every date about half a second. The slow case is a schedule that hides several drifting intervals, as the `every(5h)` example hides one. Each day of the 10,000 years may then be checked, which takes seconds.
+An ordinary schedule takes a few milliseconds, and one with different random times on every date about half a second. The time grows with the number of parts: 1,000 take a tenth of a second, and 10,000 a few seconds. The slow case is a schedule that hides several drifting intervals, as the `every(5h)` example hides one. Each day of the 10,000 years may then be checked, which takes seconds.
