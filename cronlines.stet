@@ -113,22 +113,22 @@ pub fn every_other_week(starting: Date) -> Schedule {
 
 // Every minute of these days of the week.
 pub fn weekdays(listed: [Weekday]) -> Schedule {
-  Schedule { rule: :weekdays(Values.of(listed.map(weekday => weekday.number))) }
+  Schedule { rule: Rule.of(:weekdays(Values.of(listed.map(weekday => weekday.number)))) }
 }
 
 // Every minute of these days of the month. A month that has no such day is skipped.
 pub fn days(listed: [DayOfMonth]) -> Schedule {
-  Schedule { rule: :days(Values.of(listed.map(day => day))) }
+  Schedule { rule: Rule.of(:days(Values.of(listed.map(day => day)))) }
 }
 
 // Every minute of these days, counted back from the end of the month. The last day is 1.
 pub fn days_from_end(listed: [DayOfMonth]) -> Schedule {
-  Schedule { rule: :days_from_end(Values.of(listed.map(day => day))) }
+  Schedule { rule: Rule.of(:days_from_end(Values.of(listed.map(day => day)))) }
 }
 
 // Every minute of these months.
 pub fn months(listed: [Month]) -> Schedule {
-  Schedule { rule: :months(Values.of(listed.map(month => month.number))) }
+  Schedule { rule: Rule.of(:months(Values.of(listed.map(month => month.number)))) }
 }
 
 // Every minute of one date in each year, such as a holiday.
@@ -140,7 +140,7 @@ pub fn Schedule.plus(take self, take other: Schedule) -> Schedule {
     result.wants(date, now) == ((old self).wants(date, now) or (old other).wants(date, now))
   }
 
-  Schedule { rule: :either(@rule, other.rule) }
+  Schedule { rule: @rule.joined(:either, other.rule) }
 }
 
 // The minutes that are in both schedules.
@@ -149,7 +149,7 @@ pub fn Schedule.during(take self, take other: Schedule) -> Schedule {
     result.wants(date, now) == ((old self).wants(date, now) and (old other).wants(date, now))
   }
 
-  Schedule { rule: :both(@rule, other.rule) }
+  Schedule { rule: @rule.joined(:both, other.rule) }
 }
 
 // The minutes of this schedule that aren't in the other.
@@ -158,7 +158,7 @@ pub fn Schedule.except(take self, take other: Schedule) -> Schedule {
     result.wants(date, now) == ((old self).wants(date, now) and not (old other).wants(date, now))
   }
 
-  Schedule { rule: :without(@rule, other.rule) }
+  Schedule { rule: @rule.joined(:without, other.rule) }
 }
 
 // What a schedule means, for claims to use.
@@ -213,11 +213,15 @@ fn repeat(cycle: Cycle) -> Schedule {
     if is_daily { same_every_day(cycle, date, now) }
   }
 
-  Schedule { rule: if is_daily { :daily(cycle.times_on(cycle.date)) } else { :cycle(cycle) } }
+  Schedule {
+    rule: Rule.of(
+      if is_daily { :daily(Frozen.of(cycle.times_on(cycle.date))) } else { :cycle(cycle) }
+    ),
+  }
 }
 
 fn daily(is_wanted: pure fn(Time) -> Bool) -> Schedule {
-  Schedule { rule: :daily(Times.matching(is_wanted)) }
+  Schedule { rule: Rule.of(:daily(Frozen.of(Times.matching(is_wanted)))) }
 }
 
 fn is_in_window(each: Time, from: Time, until: Time) -> Bool {

@@ -13,8 +13,9 @@ fn at_nine(days: Days) -> Line {
 }
 
 fn nine_on_mondays_and_firsts() -> Timetable {
-  dates = Rule.either(:weekdays(Values.only(1)), :days(Values.only(1)))
-  Timetable.of(:both(:daily(Times.matching(at => at == Time(9))), dates))
+  dates = Rule.of(:weekdays(Values.only(1))).joined(:either, Rule.of(:days(Values.only(1))))
+  nine = Rule.of(:daily(Frozen.of(Times.matching(at => at == Time(9)))))
+  Timetable.of(nine.joined(:both, dates))
 }
 
 const mondays = Days { of_week: Values.only(1) }

@@ -2,7 +2,8 @@
 
 import time { Date, Year }
 import ./calendar { CronDate, Time, first_example_year, minutes_per_day, minutes_per_week }
-import ./cycle { Span }
+import ./cycle { Cycle, Span }
+import ./part { Part }
 import ./refusal { Refusal, YearClash, is_true }
 import ./rule { Rule }
 import ./timetable { Timetable }
@@ -36,6 +37,12 @@ spec fn in_phase(a: Date, b: Date, interval: Span) -> Bool {
   ((time.epoch_day(a) - time.epoch_day(b)) * minutes_per_day).floor_mod(interval) == 0
 }
 
+proof fn dates_in_phase_fire_alike(cycle: Cycle, a: Date, b: Date, at: Time) {
+  require in_phase(a, b, cycle.interval)
+
+  claim cycle.wants(a, at) == cycle.wants(b, at)
+}
+
 proof fn like_dates_fire_alike(rule: Rule, a: Date, b: Date, at: Time) {
   require CronDate.of(a) == CronDate.of(b)
   require time.month_length(a.year, a.month) == time.month_length(b.year, b.month)
@@ -44,6 +51,14 @@ proof fn like_dates_fire_alike(rule: Rule, a: Date, b: Date, at: Time) {
   }
 
   claim rule.wants(a, at) == rule.wants(b, at)
+
+  prove every part: Part {
+    if rule.has_part(part) { part.wants(a, at) == part.wants(b, at) }
+  } by {
+    if part is :cycle(cycle) and rule.has_part(part) { dates_in_phase_fire_alike(cycle, a, b, at) }
+  }
+
+  rule.follows_its_parts(a, b, at)
 }
 
 proof fn like_years_are_in_phase(intervals: [Span], a: Date, b: Date, interval: Span) {
@@ -176,17 +191,13 @@ fn check_date(rule: Rule, wanted: Timetable, date: Date) fails Refusal {
   }
 }
 
-// Follows the difference between the clash's two dates down to the part of the rule that causes it.
+// Blames the part of the rule that makes the clash's two dates differ.
 fn explain(rule: Rule, clash: YearClash) -> Refusal {
   claim result is :interval_drifts(_, shown) | :depends_on_leap_year(shown) and shown == clash
 
-  match rule {
+  match rule.cause_of_difference(clash.fires_on, clash.skips, clash.at) {
     :cycle(cycle) => :interval_drifts(1m * cycle.interval, clash)
     :days_from_end(_) => :depends_on_leap_year(clash)
-    :either(a, b) | :both(a, b) | :without(a, b) => {
-      differs = a.fires_at(clash.fires_on, clash.at) != a.fires_at(clash.skips, clash.at)
-      if differs { explain(a, clash) } else { explain(b, clash) }
-    }
     :daily(_) | :weekdays(_) | :days(_) | :months(_) => panic("this part is the same every year")
   }
 }
