@@ -12,6 +12,7 @@ import ./src/calendar { minutes_per_day, minutes_per_week }
 import ./src/cycle { Cycle, Span, minute_number, same_every_day }
 import ./src/drift
 import ./src/line
+import ./src/meaning { is_whole_minutes, is_within, minute_of_day, minute_of_week }
 import ./src/merge
 import ./src/refusal
 import ./src/split
@@ -49,12 +50,17 @@ const a_monday = Date { year: 2024, month: 1, day: 1 }
 pub const workdays: List<Weekday> = [:monday, :tuesday, :wednesday, :thursday, :friday]
 
 // Each of these times, every day.
-pub fn at(times: [Time]) -> Schedule { daily(each => times.has(each)) }
+pub fn at(times: [Time]) -> Schedule {
+  claim every date: Date, now: Time { result.wants(date, now) == times.has(now) }
+
+  daily(each => times.has(each))
+}
 
 // One minute in each interval, without a break at midnight. It passes through the given time on
 // the given date, which only lines it up: it also fires before then.
 pub fn every(interval: Duration, through: Time = Time(0), on: Date = a_monday) -> Schedule
     fails InvalidDuration {
+  claim succeeds == is_whole_minutes(interval)
   claim if succeeds {
     every date: Date, now: Time {
       result.wants(date, now)
@@ -68,6 +74,11 @@ pub fn every(interval: Duration, through: Time = Time(0), on: Date = a_monday) -
 // Every minute from `from` up to `until`, which is left out. The window runs past midnight if it
 // has to, and is the whole day if the two are the same.
 pub fn between(from: Time, until: Time) -> Schedule {
+  claim every date: Date, now: Time {
+    result.wants(date, now)
+      == is_within(minute_of_day(now), minute_of_day(from), minute_of_day(until))
+  }
+
   daily(each => is_in_window(each, from, until))
 }
 
@@ -75,6 +86,15 @@ pub fn between(from: Time, until: Time) -> Schedule {
 // `from` each day, so cron can express any interval.
 pub fn every_between(interval: Duration, from: Time, until: Time) -> Schedule
     fails InvalidDuration {
+  claim succeeds == is_whole_minutes(interval)
+  claim if succeeds {
+    every date: Date, now: Time {
+      result.wants(date, now)
+        == (is_within(minute_of_day(now), minute_of_day(from), minute_of_day(until))
+          and (minute_of_day(now) - minute_of_day(from)).floor_mod(1440) % (interval / 1m) == 0)
+    }
+  }
+
   step = span_of(interval)
   daily(each => is_in_window(each, from, until) and each.minutes_after(from) % step == 0)
 }
@@ -82,27 +102,59 @@ pub fn every_between(interval: Duration, from: Time, until: Time) -> Schedule
 // Every minute from a time on one weekday up to a time on another, which is left out. It's the
 // whole week if the two are the same.
 pub fn weekly_between(from_day: Weekday, from: Time, until_day: Weekday, until: Time) -> Schedule {
+  claim every date: Date, now: Time {
+    result.wants(date, now) == is_within(
+      minute_of_week(meaning.weekday_of(date), now),
+      minute_of_week(from_day, from),
+      minute_of_week(until_day, until),
+    )
+  }
+
   gap = (until_day.number - from_day.number) * minutes_per_day
     + until.since_midnight()
     - from.since_midnight()
 
-  repeat(Cycle {
+  cycle = Cycle {
     date: Date { ..a_monday, day: 7 + from_day.number },  // The 7th was a Sunday.
     from,
     length: if gap > 0 { gap } else { gap + minutes_per_week },
     interval: minutes_per_week,
-  })
+  }
+
+  prove every date: Date, now: Time {
+    (minute_number(date, now) - minute_number(cycle.date, from)).floor_mod(minutes_per_week)
+      == (minute_of_week(meaning.weekday_of(date), now) - minute_of_week(from_day, from)).floor_mod(
+        minutes_per_week
+      )
+  } by {
+    meaning.weeks_repeat(cycle.date, from, date, now)
+  }
+
+  repeat(cycle)
 }
 
 // Every minute of a window of this length, which comes round at this interval. One of them starts
 // at the given time on the given date, and the others come before and after it.
 pub fn repeating(length: Duration, interval: Duration, from: Time, on: Date) -> Schedule
     fails InvalidDuration {
+  claim succeeds == (is_whole_minutes(length) and is_whole_minutes(interval))
+  claim if succeeds {
+    every date: Date, now: Time {
+      result.wants(date, now)
+        == ((minute_number(date, now) - minute_number(on, from)).floor_mod(interval / 1m)
+          < length / 1m)
+    }
+  }
+
   repeat(Cycle { date: on, from, length: span_of(length), interval: span_of(interval) })
 }
 
 // Every minute of the seven days from this date, and of every other week before and after.
 pub fn every_other_week(starting: Date) -> Schedule {
+  claim every date: Date, now: Time {
+    result.wants(date, now) == ((time.epoch_day(date) - time.epoch_day(starting)).floor_mod(14) < 7)
+  }
+
   repeat(Cycle {
     date: starting,
     from: Time(0),
@@ -113,26 +165,47 @@ pub fn every_other_week(starting: Date) -> Schedule {
 
 // Every minute of these days of the week.
 pub fn weekdays(listed: [Weekday]) -> Schedule {
+  claim every date: Date, now: Time {
+    result.wants(date, now) == listed.has(meaning.weekday_of(date))
+  }
+
   Schedule { rule: Rule.of(:weekdays(Values.of(listed.map(weekday => weekday.number)))) }
 }
 
 // Every minute of these days of the month. A month that has no such day is skipped.
 pub fn days(listed: [DayOfMonth]) -> Schedule {
+  claim every date: Date, now: Time { result.wants(date, now) == listed.has(date.day) }
+
   Schedule { rule: Rule.of(:days(Values.of(listed.map(day => day)))) }
 }
 
 // Every minute of these days, counted back from the end of the month. The last day is 1.
 pub fn days_from_end(listed: [DayOfMonth]) -> Schedule {
+  claim every date: Date, now: Time {
+    result.wants(date, now)
+      == listed.any(count => date.day + count - 1 == time.month_length(date.year, date.month))
+  }
+
   Schedule { rule: Rule.of(:days_from_end(Values.of(listed.map(day => day)))) }
 }
 
 // Every minute of these months.
 pub fn months(listed: [Month]) -> Schedule {
+  claim every date: Date, now: Time {
+    result.wants(date, now) == listed.has(meaning.month_of(date))
+  }
+
   Schedule { rule: Rule.of(:months(Values.of(listed.map(month => month.number)))) }
 }
 
 // Every minute of one date in each year, such as a holiday.
-pub fn yearly(month: Month, day: DayOfMonth) -> Schedule { months([month]).during(days([day])) }
+pub fn yearly(month: Month, day: DayOfMonth) -> Schedule {
+  claim every date: Date, now: Time {
+    result.wants(date, now) == (meaning.month_of(date) == month and date.day == day)
+  }
+
+  months([month]).during(days([day]))
+}
 
 // The minutes that are in either schedule. One that's in both still fires only once.
 pub fn Schedule.plus(take self, take other: Schedule) -> Schedule {
@@ -221,6 +294,8 @@ fn repeat(cycle: Cycle) -> Schedule {
 }
 
 fn daily(is_wanted: pure fn(Time) -> Bool) -> Schedule {
+  claim every date: Date, now: Time { result.wants(date, now) == is_wanted(now) }
+
   Schedule { rule: Rule.of(:daily(Frozen.of(Times.matching(is_wanted)))) }
 }
 

@@ -2,6 +2,8 @@
 
 import time { Date }
 import ./cronlines { Line, Refusal, Schedule, Time }
+import ./src/cycle { minute_number }
+import ./src/meaning
 
 spec fn is_wrong_at(lines: [Line], schedule: Schedule, date: Date, now: Time) -> Bool {
   (any line in lines { line.fires_at(date, now) }) != schedule.wants(date, now)
@@ -34,4 +36,16 @@ proof fn a_true_reason_rules_out(lines: [Line], schedule: Schedule, reason: Refu
         or is_wrong_at(lines, schedule, clash.skips, clash.at)
     }
   }
+}
+
+pub proof fn every_starts_from_midnight_on_a_monday(interval: Duration, date: Date, now: Time) {
+  spec start = minute_number(Date { year: 2024, month: 1, day: 1 }, Time { hour: 0, minute: 0 })
+  claim if cronlines.every(interval) returns schedule {
+    schedule.wants(date, now) == ((minute_number(date, now) - start) % (interval / 1m) == 0)
+  }
+}
+
+pub proof fn workdays_leave_out_the_weekend(date: Date, now: Time) {
+  claim cronlines.weekdays(cronlines.workdays).wants(date, now)
+    == (meaning.weekday_of(date) is not :saturday | :sunday)
 }

@@ -13,9 +13,17 @@ pub fn Times.whole_day() -> Times {
 }
 
 pub fn Times.matching(is_wanted: pure fn(Time) -> Bool) -> Times {
+  claim every at: Time { result.has(at) == is_wanted(at) }
+
   var times = Times {}
   for hour in 0..24 {
+    invariant every at: Time { times.has(at) == (at.hour < hour and is_wanted(at)) }
+
     for minute in 0..60 {
+      invariant every at: Time {
+        times.has(at) == ((at.hour, at.minute) < (hour, minute) and is_wanted(at))
+      }
+
       if is_wanted(Time(hour, minute)) {
         times.by_hour[hour] = times.by_hour[hour].union(Values.only(minute))
       }
