@@ -9,7 +9,7 @@ pub module
 import time { Date }
 import ./src/audit
 import ./src/calendar { minutes_per_day, minutes_per_week }
-import ./src/cycle { Cycle, Span, minute_number, same_every_day }
+import ./src/cycle { minute_number, same_every_day }
 import ./src/drift
 import ./src/line
 import ./src/meaning { is_whole_minutes, is_within, minute_of_day, minute_of_week }
@@ -17,9 +17,26 @@ import ./src/merge
 import ./src/refusal
 import ./src/split
 import ./src/timetable { Timetable }
-import ./src/rule { Rule }
-import ./src/times { Times }
-import ./src/values { Values }
+import ./src/rule
+import ./src/times
+import ./src/values
+import ./src/part
+
+pub type Join = rule.Join
+
+pub type Rule = rule.Rule
+
+pub type Value = values.Value
+
+pub type Values = values.Values
+
+pub type Span = cycle.Span
+
+pub type Cycle = cycle.Cycle
+
+pub type Times = times.Times
+
+pub type Part = part.Part
 
 pub type Time = calendar.Time
 pub type Hour = calendar.Hour
@@ -237,9 +254,15 @@ pub fn Schedule.except(take self, take other: Schedule) -> Schedule {
 // What a schedule means, for claims to use.
 pub spec fn Schedule.wants(self, date: Date, now: Time) -> Bool { @rule.wants(date, now) }
 
-// Says whether the dates in a refusal show what it says that they do.
+// Says whether the dates in a refusal show what it says that they do, and it names their cause.
 pub spec fn Schedule.is_refused_for(self, reason: Refusal) -> Bool {
   refusal.is_true(reason, @rule)
+}
+
+// Says whether the schedule was built with an interval of this many minutes, which it may be
+// refused for.
+pub spec fn Schedule.has_drifting_interval(self, minutes: Int) -> Bool {
+  @rule.has_interval(minutes) and minutes_per_week % minutes != 0
 }
 
 // Says whether the schedule asks for that minute.
@@ -259,6 +282,7 @@ pub fn Schedule.cron_lines(self) -> List<Line> fails Refusal {
   }
 
   claim if fails reason { @is_refused_for(reason) }
+  claim if fails :interval_drifts(interval, _) { @has_drifting_interval(interval / 1m) }
 
   wanted = Timetable.of(@rule)
   drift.check_every_year(@rule, wanted)

@@ -1,7 +1,7 @@
 // This file is only here for its proofs, and the package's users can't import it.
 
 import time { Date }
-import ./cronlines { Line, Refusal, Schedule, Time }
+import ./cronlines { DayOfMonth, Line, Month, Refusal, Schedule, Time, Weekday }
 import ./src/cycle { minute_number }
 import ./src/meaning
 
@@ -48,4 +48,60 @@ pub proof fn every_starts_from_midnight_on_a_monday(interval: Duration, date: Da
 pub proof fn workdays_leave_out_the_weekend(date: Date, now: Time) {
   claim cronlines.weekdays(cronlines.workdays).wants(date, now)
     == (meaning.weekday_of(date) is not :saturday | :sunday)
+}
+
+// These three show that an interval in a refusal is one that the schedule's author gave.
+pub proof fn joins_add_no_interval(a: Schedule, b: Schedule, minutes: Int) {
+  claim every joined in [a.plus(b), a.during(b), a.except(b)] {
+    joined.has_drifting_interval(minutes)
+      == (a.has_drifting_interval(minutes) or b.has_drifting_interval(minutes))
+  }
+}
+
+pub proof fn a_cycle_has_only_its_own_interval(
+  length: Duration,
+  interval: Duration,
+  from: Time,
+  on: Date,
+  minutes: Int,
+) {
+  spec is_own = minutes == interval / 1m and 10_080 % minutes != 0
+  claim if cronlines.every(interval, from, on) returns schedule {
+    schedule.has_drifting_interval(minutes) == is_own
+  }
+
+  claim if cronlines.repeating(length, interval, from, on) returns schedule {
+    schedule.has_drifting_interval(minutes) == is_own
+  }
+
+  claim cronlines.every_other_week(on).has_drifting_interval(minutes) == (minutes == 14 * 1440)
+}
+
+pub proof fn other_schedules_have_no_drifting_interval(
+  times: [Time],
+  from: Time,
+  until: Time,
+  interval: Duration,
+  from_day: Weekday,
+  until_day: Weekday,
+  weekdays: [Weekday],
+  days: [DayOfMonth],
+  months: [Month],
+  minutes: Int,
+) {
+  claim not cronlines.at(times).has_drifting_interval(minutes)
+  claim not cronlines.between(from, until).has_drifting_interval(minutes)
+  claim if cronlines.every_between(interval, from, until) returns schedule {
+    not schedule.has_drifting_interval(minutes)
+  }
+
+  claim not cronlines.weekly_between(from_day, from, until_day, until)
+    .has_drifting_interval(minutes)
+  claim not cronlines.weekdays(weekdays).has_drifting_interval(minutes)
+  claim not cronlines.days(days).has_drifting_interval(minutes)
+  claim not cronlines.days_from_end(days).has_drifting_interval(minutes)
+  claim not cronlines.months(months).has_drifting_interval(minutes)
+  claim every month: Month, day: DayOfMonth {
+    not cronlines.yearly(month, day).has_drifting_interval(minutes)
+  }
 }

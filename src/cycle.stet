@@ -4,8 +4,8 @@ import time { Date }
 import ./calendar { Time, minutes_per_day }
 import ./times { Times }
 
-// A number of minutes. The limit is above the longest Duration.
-pub type Span = Int where 1 <= it <= 1 << 35
+// A number of minutes. The limit is that of the longest Duration.
+pub type Span = Int where 1 <= it <= (1 << 60) / 60_000_000
 
 // One of its windows starts at `from` on `date`, and the others come before and after that one.
 pub data Cycle { date: Date, from: Time, length: Span, interval: Span }
@@ -66,7 +66,7 @@ pub proof fn same_every_day(cycle: Cycle, date: Date, at: Time) {
   whole_intervals_keep_the_phase(offset, intervals, cycle.interval)
 }
 
-proof fn whole_intervals_keep_the_phase(offset: Int, count: Int, interval: Int) {
+pub proof fn whole_intervals_keep_the_phase(offset: Int, count: Int, interval: Int) {
   require interval > 0
 
   claim (offset + count * interval).floor_mod(interval) == offset.floor_mod(interval)

@@ -2,7 +2,7 @@
 
 import time { Date, Year }
 import ./calendar { CronDate, Time, first_example_year, minutes_per_day, minutes_per_week }
-import ./cycle { Cycle, Span }
+import ./cycle { Cycle, Span, minute_number, whole_intervals_keep_the_phase }
 import ./part { Part }
 import ./refusal { Refusal, YearClash, is_true }
 import ./rule { Rule }
@@ -41,6 +41,22 @@ proof fn dates_in_phase_fire_alike(cycle: Cycle, a: Date, b: Date, at: Time) {
   require in_phase(a, b, cycle.interval)
 
   claim cycle.wants(a, at) == cycle.wants(b, at)
+}
+
+proof fn weekly_cycles_keep_to_weekdays(cycle: Cycle, a: Date, b: Date, at: Time) {
+  require time.weekday_of(a) == time.weekday_of(b)
+
+  claim if minutes_per_week % cycle.interval == 0 { cycle.wants(a, at) == cycle.wants(b, at) }
+
+  if minutes_per_week % cycle.interval == 0 {
+    weeks = (time.epoch_day(a) - time.epoch_day(b)) / 7
+    prove time.epoch_day(a) - time.epoch_day(b) == weeks * 7
+    whole_intervals_keep_the_phase(
+      minute_number(b, at) - minute_number(cycle.date, cycle.from),
+      weeks * (minutes_per_week / cycle.interval),
+      cycle.interval,
+    )
+  }
 }
 
 proof fn like_dates_fire_alike(rule: Rule, a: Date, b: Date, at: Time) {
@@ -193,10 +209,15 @@ fn check_date(rule: Rule, wanted: Timetable, date: Date) fails Refusal {
 
 // Blames the part of the rule that makes the clash's two dates differ.
 fn explain(rule: Rule, clash: YearClash) -> Refusal {
-  claim result is :interval_drifts(_, shown) | :depends_on_leap_year(shown) and shown == clash
+  proved require clash.is_in(rule)
+
+  claim is_true(result, rule)
 
   match rule.cause_of_difference(clash.fires_on, clash.skips, clash.at) {
-    :cycle(cycle) => :interval_drifts(1m * cycle.interval, clash)
+    :cycle(cycle) => {
+      proof weekly_cycles_keep_to_weekdays(cycle, clash.fires_on, clash.skips, clash.at)
+      :interval_drifts(1m * cycle.interval, clash)
+    }
     :days_from_end(_) => :depends_on_leap_year(clash)
     :daily(_) | :weekdays(_) | :days(_) | :months(_) => panic("this part is the same every year")
   }

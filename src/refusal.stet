@@ -1,8 +1,12 @@
 // Why no set of cron lines can express a schedule. Each reason comes with dates that show it.
 
 import time { Date }
+import ./calendar { CronDate, Time, Weekday, minutes_per_day, minutes_per_week }
+import ./cycle { Cycle }
+import ./meaning { is_whole_minutes }
+import ./part { Part }
 import ./rule { Rule }
-import ./calendar { CronDate, Time, Weekday, minutes_per_day }
+import ./values { Values }
 
 pub type Refusal =
   // A day of the month and a day of the week have to match together, as on Friday the 13th.
@@ -19,7 +23,7 @@ pub data DayClash { at: Time, fires_on: Date, skips_same_day: Date, skips_same_w
 // The schedule fires on one date, but skips another with the same month, day and weekday.
 pub data YearClash { at: Time, fires_on: Date, skips: Date }
 
-// Says whether the reason's dates show what it says that they do.
+// Says whether the reason's dates show what it says that they do, and it names their cause.
 pub spec fn is_true(reason: Refusal, rule: Rule) -> Bool {
   match reason {
     :needs_both_day_fields(DayClash { at, fires_on, skips_same_day, skips_same_weekday }) =>
@@ -29,13 +33,29 @@ pub spec fn is_true(reason: Refusal, rule: Rule) -> Bool {
         and skips_same_day.month == fires_on.month == skips_same_weekday.month
         and skips_same_day.day == fires_on.day
         and time.weekday_of(skips_same_weekday) == time.weekday_of(fires_on)
-    :interval_drifts(_, clash) | :depends_on_leap_year(clash) => rule.wants(
-      clash.fires_on, clash.at,
-    )
-      and not rule.wants(clash.skips, clash.at)
-      and (clash.skips.month, clash.skips.day) == (clash.fires_on.month, clash.fires_on.day)
-      and time.weekday_of(clash.skips) == time.weekday_of(clash.fires_on)
+    :interval_drifts(interval, clash) => clash.is_in(rule)
+      and is_whole_minutes(interval)
+      and minutes_per_week % (interval / 1m) != 0
+      and any cycle: Cycle {
+        cycle.interval == interval / 1m and clash.is_caused_by(:cycle(cycle), rule)
+      }
+    :depends_on_leap_year(clash) => clash.is_in(rule)
+      and clash.fires_on.month == 2
+      and time.is_leap_year(clash.fires_on.year) != time.is_leap_year(clash.skips.year)
+      and any listed: Values { clash.is_caused_by(:days_from_end(listed), rule) }
   }
+}
+
+pub spec fn YearClash.is_in(self, rule: Rule) -> Bool {
+  rule.wants(@fires_on, @at)
+    and not rule.wants(@skips, @at)
+    and (@skips.month, @skips.day) == (@fires_on.month, @fires_on.day)
+    and time.weekday_of(@skips) == time.weekday_of(@fires_on)
+}
+
+// Says whether this is one of the rule's own parts, and fires on just one of the two dates.
+pub spec fn YearClash.is_caused_by(self, part: Part, rule: Rule) -> Bool {
+  rule.has_part(part) and part.wants(@fires_on, @at) != part.wants(@skips, @at)
 }
 
 pub Refusal is Shown {

@@ -168,8 +168,22 @@ type Comparison { on_one: Bool, on_other: Bool, cause: Part }
 
 // Follows a difference between two dates down to the part that causes it.
 pub fn Rule.cause_of_difference(self, one: Date, other: Date, at: Time) -> Part {
+  claim @has_part(result)
+  claim if @wants(one, at) != @wants(other, at) { result.wants(one, at) != result.wants(other, at) }
+
   var stack = List<Comparison>()
-  for step in @steps {
+  for index, step in @steps {
+    invariant stack.size == height(@steps[..index])
+    invariant every level, each in stack {
+      each.on_one == answers(@steps[..index], one, at)[level]
+        and each.on_other == answers(@steps[..index], other, at)[level]
+    }
+
+    invariant every each in stack { @has_part(each.cause) }
+    invariant every each in stack {
+      if each.on_one != each.on_other { each.cause.wants(one, at) != each.cause.wants(other, at) }
+    }
+
     match step {
       :part(part) => stack.push(Comparison {
         on_one: part.fires_at(one, at),

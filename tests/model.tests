@@ -135,6 +135,23 @@ fn expect_exact(wish: Wish, lines: [Text], start: Date) {
   }
 }
 
+// Returns the parts that tell the clash's dates apart, and aren't inside anything that doesn't.
+fn Wish.causes(self, clash: YearClash) -> List<Wish> {
+  if @wants(clash.fires_on, clash.at) == @wants(clash.skips, clash.at) { return [] }
+  match self {
+    :plus(a, b) | :during(a, b) | :except(a, b) => a.causes(clash) + b.causes(clash)
+    else => [self]
+  }
+}
+
+fn Wish.interval(self) -> Duration? {
+  match self {
+    :every(interval, _, _) | :repeating(_, interval, _, _) => 1m * interval.in_minutes()
+    :every_other_week(_) => 24h * 14
+    else => none
+  }
+}
+
 fn expect_true_reason(wish: Wish, refusal: Refusal) {
   match refusal {
     :needs_both_day_fields(DayClash { at, fires_on, skips_same_day, skips_same_weekday }) => {
@@ -146,11 +163,13 @@ fn expect_true_reason(wish: Wish, refusal: Refusal) {
     }
     :interval_drifts(interval, clash) => {
       expect 10_080 % (interval / 1m) != 0
+      expect wish.causes(clash).any(cause => cause.interval() == interval)
       expect_year_clash(wish, clash)
     }
     :depends_on_leap_year(clash) => {
       expect time.days_in_month(clash.fires_on.year, 2) != time.days_in_month(clash.skips.year, 2)
       expect clash.skips.month == 2
+      expect wish.causes(clash).any(cause => cause is :days_from_end(_))
       expect_year_clash(wish, clash)
     }
   }

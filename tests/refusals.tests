@@ -52,6 +52,16 @@ test "a refusal names the interval that's at fault" {
   expect reason(schedule).starts_with("an interval of 25 minutes")
 }
 
+test "a repeating window is refused for its interval, and not for its length" {
+  four_days_in_eight = repeating(96h, 192h, Time(6), date("2027-01-07"))
+  expect reason(four_days_in_eight).starts_with("an interval of 8 days")
+}
+
+test "the longest interval is named exactly" {
+  longest = 1m * 19_215_358_410
+  expect reason(every(longest)).starts_with("an interval of 19,215,358,410 minutes")
+}
+
 test "a single stray minute is refused, however far off it is" {
   only_once = 24h * 366 * 20_000
   schedule = every(1h).plus(every(only_once, Time(23, 59), date(each("0000-01-01", "9999-12-31"))))
