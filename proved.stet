@@ -2,8 +2,36 @@
 
 import time { Date }
 import ./cronlines { DayOfMonth, Line, Month, Refusal, Schedule, Time, Weekday }
+import ./src/crontab
 import ./src/cycle { minute_number }
 import ./src/meaning
+
+// Returns the text that a user would paste into a crontab.
+pub fn printed_lines(schedule: Schedule) -> List<Text> fails Refusal {
+  claim if succeeds {
+    every text in result { crontab.is_portable(text) }
+  }
+
+  claim if succeeds {
+    every date: Date, now: Time {
+      result.count(text => crontab.runs_at(text, date, now)) == Int(schedule.wants(date, now))
+    }
+  }
+
+  var texts = List<Text>()
+  lines = schedule.cron_lines()
+  for index, line in lines {
+    invariant every text in texts { crontab.is_portable(text) }
+    invariant every date: Date, now: Time {
+      texts.count(text => crontab.runs_at(text, date, now))
+        == lines[..index].count(each => each.fires_at(date, now))
+    }
+
+    texts.push("{line}")
+  }
+
+  texts
+}
 
 spec fn is_wrong_at(lines: [Line], schedule: Schedule, date: Date, now: Time) -> Bool {
   (any line in lines { line.fires_at(date, now) }) != schedule.wants(date, now)

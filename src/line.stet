@@ -2,6 +2,7 @@
 
 import time { Date }
 import ./calendar { CronDate, Time }
+import ./crontab
 import ./field { Field }
 import ./times { Times }
 import ./values { Values }
@@ -24,6 +25,9 @@ pub Line is Equal
 
 pub Line is Shown {
   fn text(self) -> Text {
+    claim crontab.is_portable(result)
+    claim every date: Date, at: Time { crontab.runs_at(result, date, at) == @fires_at(date, at) }
+
     fields = [
       Field.minute.write(@minutes),
       Field.hour.write(@hours),
@@ -32,6 +36,7 @@ pub Line is Shown {
       Field.weekday.write(@weekdays),
     ]
 
+    proof crontab.words_read_back(fields)
     fields.join(" ")
   }
 }

@@ -30,6 +30,13 @@ pub fn Values.has(self, value: Int) -> Bool { 0 <= value <= 63 and (@bits >> val
 
 pub fn Values.is_empty(self) -> Bool { @bits == 0 }
 
+// Returns a value that's in just one of two sets that aren't equal.
+pub spec fn Values.unshared(self, other: Values) -> Int {
+  claim if self != other { 0 <= result <= 63 and @has(result) != other.has(result) }
+
+  (@bits ^ other.bits).trailing_zeros()
+}
+
 pub fn Values.count(self) -> Int { @bits.count_ones() }
 
 pub fn Values.first(self) -> Value? {
@@ -61,8 +68,12 @@ pub fn Values.difference(self, other: Values) -> Values {
 
 // Returns the values in rising order.
 pub fn Values.list(self) -> List<Value> {
+  claim every each: Value { result.count_of(each) == Int(@has(each)) }
+
   var values = List<Value>()
-  for value in 0..=63 {
+  for value in 0..64 {
+    invariant every each: Value { values.count_of(each) == Int(each < value and @has(each)) }
+
     if @has(value) { values.push(value) }
   }
 
