@@ -19,5 +19,5 @@
 - A minute belongs to its own calendar day. So 22:00 to 06:00 during Fridays is the start and the end of Friday, and Friday night needs `weekly_between`.
 - The date that lines up an interval or a repeating window isn't a start date. The schedule also fires before it, since cron can't wait for a date.
 - A day that a month doesn't have is skipped, and not moved to the month's end.
-- Lines come in order of their hours, and then their minutes. Sunday is written as 0.
+- Lines come in order of their hours, and then their minutes, whatever their dates. Each field is compared as a rising list, so 9 comes before 9,17 and that before 10. Sunday is written as 0.
 - `*/n` is only written where n divides the field evenly, and never in a day field.

@@ -29,6 +29,14 @@ test "times that share their minutes or their hours share a line" {
   expect texts(at([Time(17, 30), Time(9)])) == ["0 9 * * *", "30 17 * * *"]
 }
 
+test "lines come in order of their hours, and then their minutes, whatever their dates" {
+  january = at([Time(9, 30), Time(17, 5)]).during(yearly(:january, 1))
+  june = at([Time(9, 15)]).during(months([:june])).during(weekdays([:sunday]))
+  december = at([Time(8, 45), Time(9)]).during(yearly(:december, 25))
+  expect texts(january.plus(june).plus(december))
+    == ["45 8 25 12 *", "0 9 25 12 *", "15 9 * 6 0", "30 9 1 1 *", "5 17 1 1 *"]
+}
+
 test "a window is split where it cuts an hour" {
   expect texts(between(Time(0), Time(0))) == ["* * * * *"]
   expect texts(between(Time(22), Time(6))) == ["* 0-5,22,23 * * *"]

@@ -194,12 +194,27 @@ fn expect_merged(lines: [Text]) {
   }
 }
 
+// Returns the hours and the minutes of a line's text, as the other cron reads them.
+fn hours_and_minutes(line: Str) -> (List<Int>, List<Int>) {
+  [minutes, hours, ..] = line.words().list() else panic("a line has five fields")
+  (listed_by("0 {hours} * * *", 24, 1h), listed_by("{minutes} * * * *", 60, 1m))
+}
+
+fn listed_by(line: Str, count: Size, unit: Duration) -> List<Int> {
+  cron = zone.parse_cron(line)
+  utc = zone.Zone.new_utc()
+  List
+    .filled_by(count, value => Int(value))
+    .filter(value => cron.fires_exactly_at(utc, Moment.epoch() + unit * value))
+}
+
 fn expect_right_answer(wish: Wish, start: Date) {
   schedule = wish.schedule()
   lines = schedule.cron_lines() catch refusal { return expect_true_reason(wish, refusal) }
   texts = lines.map(line => "{line}")
   expect_exact(wish, texts, start)
   expect_merged(texts)
+  expect texts.map(text => hours_and_minutes(text)).is_sorted()
 }
 
 test "any schedule gets exact lines or a true reason" (wish: Wish, start: Date) {
