@@ -22,6 +22,12 @@ pub fn Field.can_list(self, values: Values) -> Bool {
   not values.is_empty() and values.difference(@all_values()).is_empty()
 }
 
+pub proof fn Field.can_list_one_more(self, values: Values, value: Value) {
+  require values.is_empty() or @can_list(values), @low <= value <= @high
+
+  claim @can_list(values.union(Values.only(value)))
+}
+
 // Returns the field's text, which is `*` exactly when it lists every value.
 pub fn Field.write(self, values: Values) -> Text {
   require @can_list(values)

@@ -1,6 +1,6 @@
 // A product of field values, which is what one cron line can fire at.
 
-import ./calendar { DayOfMonth, MonthNumber, longest }
+import ./calendar { CronDate, DayOfMonth, MonthNumber, Time, longest }
 import ./field { Field }
 import ./line { Line }
 import ./values { Values }
@@ -12,13 +12,34 @@ pub data Days { of_month: Values = Values {}, of_week: Values = Values {} }
 const all_months: [MonthNumber; 12] = [1, 2, 3, 4, 5, 6, 7, 8, 9, 10, 11, 12]
 pub const every_day = Days { of_month: Field.day.all_values() }
 
+pub spec fn Days.has(self, date: CronDate) -> Bool {
+  @of_month.has(date.day) or @of_week.has(date.weekday)
+}
+
+// Says whether there are some days, spelled as `within` does it for a month of this length.
+pub spec fn Days.is_tidy(self, length: DayOfMonth) -> Bool {
+  self != Days {} and self == @within(length) and @has_real_weekdays()
+}
+
+pub spec fn Days.has_real_weekdays(self) -> Bool { @of_week.bits < 1 << 7 }
+
 // Leaves out the days that a month of this length doesn't have. What's left is spelled in just one
 // way, so that equal sets compare as equal.
 pub fn Days.within(self, length: DayOfMonth) -> Days {
+  claim every date: CronDate {
+    if date.day <= length { result.has(date) == @has(date) }
+  }
+
   existing = Values.range(1, length)
   of_month = @of_month.intersection(existing)
   if of_month == existing or @of_week == Field.weekday.all_values() { return every_day }
   Days { of_month, of_week: @of_week }
+}
+
+pub proof fn Days.within_makes_tidy(self, length: DayOfMonth) {
+  require @has_real_weekdays()
+
+  claim @within(length) == Days {} or @within(length).is_tidy(length)
 }
 
 pub fn Days.union(self, other: Days) -> Days {
@@ -28,6 +49,27 @@ pub fn Days.union(self, other: Days) -> Days {
 // Its days are kept within its longest month, and each of its months has at least one of them. So
 // two products with the same dates have the same fields.
 pub data Product { minutes: Values, hours: Values, days: Days, months: Values }
+
+pub spec fn Product.has(self, date: CronDate, at: Time) -> Bool {
+  @has_time(at) and @months.has(date.month) and @days.has(date)
+}
+
+pub spec fn Product.has_time(self, at: Time) -> Bool {
+  @hours.has(at.hour) and @minutes.has(at.minute)
+}
+
+// Says whether the product can be made into a line.
+pub spec fn Product.is_tidy(self) -> Bool {
+  Field.minute.can_list(@minutes)
+    and Field.hour.can_list(@hours)
+    and Field.month.can_list(@months)
+    and @days.is_tidy(longest_of(@months))
+}
+
+// Returns how many of the products have that minute.
+pub spec fn holders(products: [Product], date: CronDate, at: Time) -> Int {
+  products.count(product => product.has(date, at))
+}
 
 // Returns the product of the fields' unions. That has just the minutes of the two if they differ
 // in only one field.
@@ -77,6 +119,14 @@ fn Product.days_in(self, month: MonthNumber) -> Days {
 }
 
 fn longest_of(months: Values) -> DayOfMonth {
+  claim every month: MonthNumber {
+    if months.has(month) { longest(month) <= result }
+  }
+
+  claim result == 1 or any month: MonthNumber { months.has(month) and longest(month) == result }
+  claim never panics
+  claim terminates
+
   var most: DayOfMonth = 1
   for month in 1..=12 {
     if months.has(month) { most = max(most, longest(month)) }
