@@ -1,5 +1,7 @@
 // A product of field values, which is what one cron line can fire at.
 
+part proofs/product
+
 import ./calendar { CronDate, DayOfMonth, MonthNumber, Time, longest }
 import ./field { Field }
 import ./line { Line }
@@ -34,12 +36,6 @@ pub fn Days.within(self, length: DayOfMonth) -> Days {
   of_month = @of_month.intersection(existing)
   if of_month == existing or @of_week == Field.weekday.all_values() { return every_day }
   Days { of_month, of_week: @of_week }
-}
-
-pub proof fn Days.within_makes_tidy(self, length: DayOfMonth) {
-  require @has_real_weekdays()
-
-  claim @within(length) == Days {} or @within(length).is_tidy(length)
 }
 
 pub fn Days.union(self, other: Days) -> Days {
@@ -85,36 +81,86 @@ pub fn Product.union(self, other: Product) -> Product {
 
 // Returns the product with other dates, or none if they never come round.
 pub fn Product.with_dates(self, days: Days, months: Values) -> Product? {
+  claim if @is_tidy() and days.has_real_weekdays() and result is some(product) { product.is_tidy() }
+  claim every date: CronDate, at: Time {
+    (result is some(product) and product.has(date, at))
+      == (@has_time(at) and months.has(date.month) and days.has(date))
+  }
+
   var kept = Values {}
-  for month in all_months {
+  for month in 1..13 {
+    invariant kept.is_empty() or Field.month.can_list(kept)
+    invariant every each: MonthNumber {
+      kept.has(each)
+        == (each < month and months.has(each) and days.within(longest(each)) != Days {})
+    }
+
+    proof Field.month.can_list_one_more(kept, month)
     if months.has(month) and days.within(longest(month)) != Days {} {
       kept = kept.union(Values.only(month))
     }
   }
 
   if kept.is_empty() { return none }
+  prove kept.has(kept.unshared(Values {})) and 1 <= kept.unshared(Values {}) <= 12
+  prove days.within(longest_of(kept)) != Days {}
+  prove if days.has_real_weekdays() { days.within(longest_of(kept)).is_tidy(longest_of(kept)) } by {
+    days.within_makes_tidy(longest_of(kept))
+  }
+
   Product { ..self, days: days.within(longest_of(kept)), months: kept }
 }
 
 // Returns one product with just the dates of two that have the same times, if there is one. They
 // may differ in both days and months, since the 31st does no harm in April.
 pub fn Product.join_dates(self, other: Product) -> Product? {
+  proved require @is_tidy(), other.is_tidy(), @hours == other.hours, @minutes == other.minutes
+
+  claim if result is some(joined) {
+    joined.is_tidy() and joined.hours == @hours and joined.minutes == @minutes
+  }
+
+  claim if result is some(joined) {
+    every date: CronDate, at: Time {
+      joined.has(date, at) == (@has(date, at) or other.has(date, at))
+    }
+  }
+
   joined = @spelled_out().union(other.spelled_out())
   is_exact = all_months.all(
     month => joined.days_in(month)
       == @days_in(month).union(other.days_in(month)).within(longest(month))
   )
 
+  proof union_is_tidy(@spelled_out(), other.spelled_out())
+  prove every date: CronDate {
+    if is_exact {
+      joined.days_in(date.month).has(date)
+        == (@days_in(date.month).has(date) or other.days_in(date.month).has(date))
+    }
+  } by {
+    prove all_months[date.month - 1] == date.month
+    days_unite(@days_in(date.month), other.days_in(date.month), date)
+  }
+
   if is_exact { joined } else { none }
 }
 
 // In April, every day is days 1 to 30, and joining it to May shouldn't bring in the 31st.
 fn Product.spelled_out(self) -> Product {
+  claim if @is_tidy() { result.is_usable() }
+  claim result.hours == @hours and result.minutes == @minutes
+
+  prove if @is_tidy() { @is_usable() } by { tidy_is_usable(self) }
   of_month = @days.of_month.intersection(Values.range(1, longest_of(@months)))
   Product { ..self, days: Days { ..@days, of_month } }
 }
 
 fn Product.days_in(self, month: MonthNumber) -> Days {
+  claim every date: CronDate {
+    if date.month == month { result.has(date) == (@months.has(month) and @days.has(date)) }
+  }
+
   if @months.has(month) { @days.within(longest(month)) } else { Days {} }
 }
 

@@ -50,6 +50,7 @@ pub fn Values.first(self) -> Value? {
 
 pub fn Values.union(self, other: Values) -> Values {
   claim every each: Value { result.has(each) == (@has(each) or other.has(each)) }
+  claim if self == other { result == self }
 
   Values { bits: @bits | other.bits }
 }
@@ -79,6 +80,3 @@ pub fn Values.list(self) -> List<Value> {
 
   values
 }
-
-// Returns a set for each value.
-pub fn Values.singles(self) -> List<Values> { @list().map(value => Values.only(value)) }

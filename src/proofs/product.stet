@@ -1,0 +1,74 @@
+// Why products stay tidy, and keep their minutes, when they're put together.
+
+part of product
+
+pub proof fn Days.within_makes_tidy(self, length: DayOfMonth) {
+  require @has_real_weekdays()
+
+  claim @within(length) == Days {} or @within(length).is_tidy(length)
+}
+
+proof fn days_unite(a: Days, b: Days, date: CronDate) {
+  claim a.union(b).has(date) == (a.has(date) or b.has(date))
+}
+
+// Says whether the product would be tidy if its days were spelled the usual way.
+spec fn Product.is_usable(self) -> Bool {
+  Field.minute.can_list(@minutes)
+    and Field.hour.can_list(@hours)
+    and Field.month.can_list(@months)
+    and @days.has_real_weekdays()
+    and @days.within(longest_of(@months)) != Days {}
+}
+
+proof fn tidy_is_usable(product: Product) {
+  require product.is_tidy()
+
+  claim product.is_usable()
+}
+
+proof fn longest_of_union(a: Values, b: Values) {
+  claim longest_of(a.union(b)) == max(longest_of(a), longest_of(b))
+}
+
+proof fn more_days_stay_tidy(a: Days, b: Days, length: DayOfMonth, longer: DayOfMonth) {
+  require a.within(length) != Days {},
+    a.has_real_weekdays(),
+    b.has_real_weekdays(),
+    length <= longer
+
+  claim a.union(b).within(longer).is_tidy(longer)
+
+  prove a.union(b).has_real_weekdays() by bits
+  prove a.union(b).within(longer) != Days {} by bits
+
+  a.union(b).within_makes_tidy(longer)
+}
+
+proof fn union_is_tidy(a: Product, b: Product) {
+  require a.is_usable(), b.is_usable()
+
+  claim a.union(b).is_tidy()
+
+  longest_of_union(a.months, b.months)
+  more_days_stay_tidy(a.days, b.days, longest_of(a.months), longest_of(a.months.union(b.months)))
+}
+
+pub proof fn tidy_products_unite(a: Product, b: Product) {
+  require a.is_tidy(), b.is_tidy()
+
+  spec joined = a.union(b)
+  claim joined.is_tidy()
+  claim if a.days == b.days { joined.days == a.days }
+  claim every date: CronDate {
+    if joined.months.has(date.month) {
+      joined.days.has(date) == (a.days.has(date) or b.days.has(date))
+    }
+  } by {
+    days_unite(a.days, b.days, date)
+  }
+
+  prove a.days.union(a.days) == a.days
+  union_is_tidy(a, b)
+  longest_of_union(a.months, b.months)
+}
