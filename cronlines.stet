@@ -14,6 +14,7 @@ import ./src/drift
 import ./src/line
 import ./src/meaning { is_whole_minutes, is_within, minute_of_day, minute_of_week }
 import ./src/merge
+import ./src/product
 import ./src/refusal
 import ./src/split
 import ./src/timetable { Timetable }
@@ -284,9 +285,12 @@ pub fn Schedule.cron_lines(self) -> List<Line> fails Refusal {
   claim if fails reason { @is_refused_for(reason) }
   claim if fails :interval_drifts(interval, _) { @has_drifting_interval(interval / 1m) }
 
+  claim never panics
+  claim terminates
+
   wanted = Timetable.of(@rule)
   drift.check_every_year(@rule, wanted)
-  lines = merge.fewest(split.into_products(wanted)).map(product => product.line())
+  lines = product.lines_of(merge.fewest(split.into_products(wanted)))
   if not audit.is_exact(lines, wanted) { panic("the lines don't match the schedule") }
   lines
 }

@@ -11,17 +11,14 @@ pub spec fn firings(lines: [Line], date: CronDate, at: Time) -> Int {
 
 // Says whether one line fires at each wanted minute, and none at any other.
 pub fn is_exact(lines: [Line], wanted: Timetable) -> Bool {
-  claim if result {
-    every date: CronDate, at: Time { firings(lines, date, at) == Int(wanted.on(date).has(at)) }
-  }
+  claim result
+    == every date: CronDate, at: Time { firings(lines, date, at) == Int(wanted.on(date).has(at)) }
 
   CronDate.all().all(date => is_exact_on(date, lines, wanted.on(date)))
 }
 
 fn is_exact_on(date: CronDate, lines: [Line], wanted: Times) -> Bool {
-  claim if result {
-    every at: Time { firings(lines, date, at) == Int(wanted.has(at)) }
-  }
+  claim result == every at: Time { firings(lines, date, at) == Int(wanted.has(at)) }
 
   var fired = Times {}
   for index, line in lines {
@@ -29,9 +26,14 @@ fn is_exact_on(date: CronDate, lines: [Line], wanted: Times) -> Bool {
 
     if not line.matches_date(date) { continue }
     times = line.times()
-    if fired.intersection(times) != Times {} { return false }
+    if fired.intersection(times).first() is some(at) {
+      prove firings(lines[..index + 1], date, at) == 2
+      prove firings(lines, date, at) >= 2
+      return false
+    }
+
     fired = fired.union(times)
   }
 
-  fired == wanted
+  fired.difference(wanted).first() is none and wanted.difference(fired).first() is none
 }

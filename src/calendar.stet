@@ -93,8 +93,18 @@ pub const first_example_year = 2024
 // Returns a real date that looks like this to cron.
 pub fn CronDate.example(self) -> Date {
   claim CronDate.of(result) == self
+  claim never panics
+
+  // Four years move a date on by five weekdays, so twelve move it on by one.
+  spec first = Date { year: first_example_year, month: @month, day: @day }
+  spec leaps = ((@weekday - time.weekday_of(first)) * 3).floor_mod(7)
+  spec found = Date { ..first, year: first_example_year + 4 * leaps }
+  prove time.epoch_day(found) == time.epoch_day(first) + 1461 * leaps by { cases leaps }
+  prove CronDate.of(found) == self by { cases leaps }
 
   for year in first_example_year..first_example_year + 28 {
+    invariant year <= found.year
+
     if Date.of(year, @month, @day) is some(date) and CronDate.of(date) == self { return date }
   }
 

@@ -2,6 +2,7 @@
 
 part proofs/product
 
+import ./audit { firings }
 import ./calendar { CronDate, DayOfMonth, MonthNumber, Time, longest }
 import ./field { Field }
 import ./line { Line }
@@ -183,8 +184,23 @@ fn longest_of(months: Values) -> DayOfMonth {
 
 // In a line, a day field that isn't used has to be `*`.
 pub fn Product.line(self) -> Line {
+  proved require @is_tidy()
+
+  claim every date: CronDate, at: Time {
+    (result.matches_date(date) and result.matches_time(at)) == @has(date, at)
+  }
+
+  claim never panics
+  claim terminates
+
   // The 31st of every month that has one is just the 31st.
   in_every_month = all_months.all(month => @days_in(month) == @days.within(longest(month)))
+
+  prove every date: CronDate {
+    if in_every_month and @days.has(date) { @months.has(date.month) }
+  } by {
+    prove all_months[date.month - 1] == date.month
+  }
 
   Line {
     minutes: @minutes,
@@ -193,4 +209,12 @@ pub fn Product.line(self) -> Line {
     months: if in_every_month { Field.month.all_values() } else { @months },
     weekdays: if @days.of_week.is_empty() { Field.weekday.all_values() } else { @days.of_week },
   }
+}
+
+pub fn lines_of(products: [Product]) -> List<Line> {
+  proved require every product in products { product.is_tidy() }
+
+  claim every date: CronDate, at: Time { firings(result, date, at) == holders(products, date, at) }
+
+  products.map(product => product.line())
 }

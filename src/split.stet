@@ -256,7 +256,10 @@ fn find_clash(wanted: Timetable) -> DayClash? {
 }
 
 fn clash_at(wanted: Timetable, date: CronDate, at: Time) -> DayClash {
+  proved require not is_reachable(wanted, date, at)
+
   claim if wanted.on(date).has(at) { is_in(result, wanted) }
+  claim never panics
 
   skipped =
     CronDate.all().filter(other => other.month == date.month and not wanted.on(other).has(at))
