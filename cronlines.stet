@@ -6,6 +6,9 @@
 
 pub module
 
+must not panic
+must terminate
+
 import time { Date }
 import ./src/audit
 import ./src/calendar { minutes_per_day, minutes_per_week }

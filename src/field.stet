@@ -54,6 +54,8 @@ pub fn Field.write(self, values: Values) -> Text {
 // Returns the n for which `*/n` lists these values. It has to divide the field evenly, since a
 // reader would take `*/45` to mean every 45 minutes.
 fn Field.star_step(self, values: Values) -> Int? {
+  proved require @can_list(values)
+
   claim if result is some(step) {
     @allows_star_step
       and 1 <= step <= 64
@@ -63,6 +65,7 @@ fn Field.star_step(self, values: Values) -> Int? {
 
   if not @allows_star_step or values.count() < 2 { return none }
   size = @high - @low + 1
+  prove values.count() <= size by { cases self }
   step = size / values.count()
   if size % step != 0 { return none }
   if run_from(@low, step, @all_values()).values == values { step } else { none }
