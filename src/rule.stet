@@ -148,6 +148,7 @@ pub fn Rule.times_on(self, date: Date) -> Times {
   claim every at: Time { result.has(at) == @wants(date, at) }
 
   var stack = List<Times>()
+  stack.reserve(4)  // This is enough for most rules, and growing it was much of their time.
   for index, step in @steps {
     invariant stack.size == height(@steps[..index])
     invariant every at: Time {

@@ -92,6 +92,8 @@ pub fn Times.first(self) -> Time? {
     every at: Time { not @has(at) }
   }
 
+  if self == Times {} { return none }  // This is the usual case, and quicker than the loop.
+
   for hour, minutes in @by_hour {
     if minutes.first() is some(minute) and minute < 60 { return Time(hour, minute) }
   }
