@@ -21,7 +21,6 @@ pub fn printed_lines(schedule: Schedule) -> List<Text> fails Refusal {
   var texts = List<Text>()
   lines = schedule.cron_lines()
   for index, line in lines {
-    invariant every text in texts { crontab.is_portable(text) }
     invariant every date: Date, now: Time {
       texts.count(text => crontab.runs_at(text, date, now))
         == lines[..index].count(each => each.fires_at(date, now))

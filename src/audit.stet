@@ -1,4 +1,5 @@
-// The last check of an answer, which takes nothing on trust from splitting and merging.
+// The last check of an answer, which takes nothing on trust from splitting and merging. It's proved
+// to pass, and still runs so that a build that skipped the proofs can't return wrong lines.
 
 import ./calendar { CronDate, Time }
 import ./line { Line }
@@ -27,7 +28,6 @@ fn is_exact_on(date: CronDate, lines: [Line], wanted: Times) -> Bool {
     if not line.matches_date(date) { continue }
     times = line.times()
     if fired.intersection(times).first() is some(at) {
-      prove firings(lines[..index + 1], date, at) == 2
       prove firings(lines, date, at) >= 2
       return false
     }

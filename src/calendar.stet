@@ -99,8 +99,8 @@ pub fn CronDate.example(self) -> Date {
   spec first = Date { year: first_example_year, month: @month, day: @day }
   spec leaps = ((@weekday - time.weekday_of(first)) * 3).floor_mod(7)
   spec found = Date { ..first, year: first_example_year + 4 * leaps }
-  prove time.epoch_day(found) == time.epoch_day(first) + 1461 * leaps by { cases leaps }
-  prove CronDate.of(found) == self by { cases leaps }
+  prove time.epoch_day(found) == time.epoch_day(first) + 1461 * leaps
+  prove CronDate.of(found) == self
 
   for year in first_example_year..first_example_year + 28 {
     invariant year <= found.year

@@ -89,16 +89,3 @@ pub spec fn read_item(text: [u8]) -> Item? {
 }
 
 pub spec fn read_number(text: [u8]) -> Int? { text.parse_digits(10) }
-
-pub proof fn words_read_back(words: [[u8]]) {
-  require words.size > 0, every word in words { not word.has(' ') }
-
-  claim words.join(" ").parts(' ') == words
-
-  if words.size == 1 {
-    parts_one(words[0], ' ')
-  } else {
-    words_read_back(words[..words.size - 1])
-    parts_join(words[..words.size - 1].join(" "), ' ', words[words.size - 1])
-  }
-}

@@ -50,7 +50,6 @@ proof fn weekly_cycles_keep_to_weekdays(cycle: Cycle, a: Date, b: Date, at: Time
 
   if minutes_per_week % cycle.interval == 0 {
     weeks = (time.epoch_day(a) - time.epoch_day(b)) / 7
-    prove time.epoch_day(a) - time.epoch_day(b) == weeks * 7
     whole_intervals_keep_the_phase(
       minute_number(b, at) - minute_number(cycle.date, cycle.from),
       weeks * (minutes_per_week / cycle.interval),

@@ -36,7 +36,6 @@ pub Line is Shown {
       Field.weekday.write(@weekdays),
     ]
 
-    proof crontab.words_read_back(fields)
     fields.join(" ")
   }
 }

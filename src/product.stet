@@ -103,8 +103,6 @@ pub fn Product.with_dates(self, days: Days, months: Values) -> Product? {
   }
 
   if kept.is_empty() { return none }
-  prove kept.has(kept.unshared(Values {})) and 1 <= kept.unshared(Values {}) <= 12
-  prove days.within(longest_of(kept)) != Days {}
   prove if days.has_real_weekdays() { days.within(longest_of(kept)).is_tidy(longest_of(kept)) } by {
     days.within_makes_tidy(longest_of(kept))
   }
@@ -152,7 +150,6 @@ fn Product.spelled_out(self) -> Product {
   claim if @is_tidy() { result.is_usable() }
   claim result.hours == @hours and result.minutes == @minutes
 
-  prove if @is_tidy() { @is_usable() } by { tidy_is_usable(self) }
   of_month = @days.of_month.intersection(Values.range(1, longest_of(@months)))
   Product { ..self, days: Days { ..@days, of_month } }
 }

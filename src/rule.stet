@@ -45,6 +45,7 @@ inline fn Top.reduce<T: Owned>(self, edit stack: List<T>, together: pure fn(T, T
 pub type Rule { steps: List<Step> }
   claim never_runs_short(@steps) and height(@steps) == 1
 
+// Returns the size of the stack that the steps leave.
 spec fn height(steps: [Step]) -> Int {
   steps.sum(step => if step is :part(_) { 1 } else { -1 })
 }
@@ -71,6 +72,7 @@ spec fn answers(steps: [Step], date: Date, at: Time) -> [Bool] {
 // What a rule means, for claims to use.
 pub spec fn Rule.wants(self, date: Date, at: Time) -> Bool { answers(@steps, date, at).has(true) }
 
+// Says whether the rule was made with this part.
 pub spec fn Rule.has_part(self, part: Part) -> Bool {
   any step in @steps { step is :part(each) and each == part }
 }
@@ -109,6 +111,7 @@ fn chained(take lower: List<Step>, take upper: List<Step>, join: Join, top: Top)
   steps
 }
 
+// One rule's steps leave the answer of the other's alone, so the join finds just those two.
 proof fn chaining_joins_answers(lower: [Step], upper: [Step], join: Join, top: Top) {
   require never_runs_short(lower), height(lower) == 1, never_runs_short(upper), height(upper) == 1
 
@@ -180,7 +183,6 @@ pub fn Rule.cause_of_difference(self, one: Date, other: Date, at: Time) -> Part 
         and each.on_other == answers(@steps[..index], other, at)[level]
     }
 
-    invariant every each in stack { @has_part(each.cause) }
     invariant every each in stack {
       if each.on_one != each.on_other { each.cause.wants(one, at) != each.cause.wants(other, at) }
     }

@@ -27,7 +27,6 @@ pub fn into_products(wanted: Timetable) -> List<Product> fails Refusal {
 
   var products = List<Product>()
   for month in 1..13 {
-    invariant every product in products { product.is_tidy() }
     invariant every date: CronDate, at: Time {
       holders(products, date, at) == Int(date.month < month and wanted.on(date).has(at))
     }
@@ -191,7 +190,6 @@ fn MonthPlan.days_at(self, at: Time) -> Days {
 
   var days = Days {}
   for day in 1..longest(@month) + 1 {
-    invariant days.of_week == Values {}
     invariant every each: DayOfMonth {
       days.of_month.has(each) == (each < day and @by_day[each].has(at))
     }

@@ -17,8 +17,6 @@ pub fn Times.matching(is_wanted: pure fn(Time) -> Bool) -> Times {
 
   var times = Times {}
   for hour in 0..24 {
-    invariant every at: Time { times.has(at) == (at.hour < hour and is_wanted(at)) }
-
     for minute in 0..60 {
       invariant every at: Time {
         times.has(at) == ((at.hour, at.minute) < (hour, minute) and is_wanted(at))

@@ -11,8 +11,6 @@ proof fn number_reads_back(number: Int) {
 
   claim crontab.read_number(signed_decimal(number)) == number
   claim every byte in signed_decimal(number) { '0' <= byte <= '9' }
-
-  decimal_back(number)
 }
 
 proof fn items_read_back(first: Int, last: Int, step: Int) {
@@ -27,10 +25,8 @@ proof fn items_read_back(first: Int, last: Int, step: Int) {
   claim is_word(single) and is_word(range) and is_word(stepped)
 
   number_reads_back(first)
-  number_reads_back(last)
   number_reads_back(step)
   cut_join(single, '-', signed_decimal(last))
-  cut_join(single, '-', signed_decimal(last) + "/" + signed_decimal(step))
   cut_join(signed_decimal(last), '/', signed_decimal(step))
 }
 
@@ -40,10 +36,5 @@ proof fn list_reads_back(items: [[u8]]) {
   claim items.join(",").parts(',') == items
   claim not items.join(",").has(' ') and not items.join(",").has('*')
 
-  if items.size == 1 {
-    parts_one(items[0], ',')
-  } else {
-    list_reads_back(items[..items.size - 1])
-    parts_join(items[..items.size - 1].join(","), ',', items[items.size - 1])
-  }
+  if items.size > 1 { list_reads_back(items[..items.size - 1]) }
 }

@@ -23,9 +23,6 @@ proof fn union_along(a: Product, b: Product, axis: Axis) {
   }
 
   tidy_products_unite(a, b)
-  prove a.months.union(a.months) == a.months
-  prove a.hours.union(a.hours) == a.hours
-  prove a.minutes.union(a.minutes) == a.minutes
 }
 
 proof fn groups_add_up(groups: [List<Product>], date: CronDate, at: Time) {

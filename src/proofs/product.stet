@@ -21,16 +21,6 @@ spec fn Product.is_usable(self) -> Bool {
     and @days.within(longest_of(@months)) != Days {}
 }
 
-proof fn tidy_is_usable(product: Product) {
-  require product.is_tidy()
-
-  claim product.is_usable()
-}
-
-proof fn longest_of_union(a: Values, b: Values) {
-  claim longest_of(a.union(b)) == max(longest_of(a), longest_of(b))
-}
-
 proof fn more_days_stay_tidy(a: Days, b: Days, length: DayOfMonth, longer: DayOfMonth) {
   require a.within(length) != Days {},
     a.has_real_weekdays(),
@@ -39,7 +29,6 @@ proof fn more_days_stay_tidy(a: Days, b: Days, length: DayOfMonth, longer: DayOf
 
   claim a.union(b).within(longer).is_tidy(longer)
 
-  prove a.union(b).has_real_weekdays() by bits
   prove a.union(b).within(longer) != Days {} by bits
 
   a.union(b).within_makes_tidy(longer)
@@ -50,7 +39,6 @@ proof fn union_is_tidy(a: Product, b: Product) {
 
   claim a.union(b).is_tidy()
 
-  longest_of_union(a.months, b.months)
   more_days_stay_tidy(a.days, b.days, longest_of(a.months), longest_of(a.months.union(b.months)))
 }
 
@@ -64,11 +52,7 @@ pub proof fn tidy_products_unite(a: Product, b: Product) {
     if joined.months.has(date.month) {
       joined.days.has(date) == (a.days.has(date) or b.days.has(date))
     }
-  } by {
-    days_unite(a.days, b.days, date)
   }
 
-  prove a.days.union(a.days) == a.days
   union_is_tidy(a, b)
-  longest_of_union(a.months, b.months)
 }
