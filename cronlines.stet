@@ -12,7 +12,7 @@ must terminate
 import time { Date }
 import ./src/audit
 import ./src/calendar { minutes_per_day, minutes_per_week }
-import ./src/cycle { minute_number, same_every_day }
+import ./src/cycle { Cycle, Span, minute_number, same_every_day }
 import ./src/drift
 import ./src/line
 import ./src/meaning { is_whole_minutes, is_within, minute_of_day, minute_of_week }
@@ -21,26 +21,9 @@ import ./src/product
 import ./src/refusal
 import ./src/split
 import ./src/timetable { Timetable }
-import ./src/rule
-import ./src/times
-import ./src/values
-import ./src/part
-
-pub type Join = rule.Join
-
-pub type Rule = rule.Rule
-
-pub type Value = values.Value
-
-pub type Values = values.Values
-
-pub type Span = cycle.Span
-
-pub type Cycle = cycle.Cycle
-
-pub type Times = times.Times
-
-pub type Part = part.Part
+import ./src/rule { Rule }
+import ./src/times { Times }
+import ./src/values { Values }
 
 pub type Time = calendar.Time
 pub type Hour = calendar.Hour

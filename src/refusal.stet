@@ -46,7 +46,7 @@ pub spec fn is_true(reason: Refusal, rule: Rule) -> Bool {
   }
 }
 
-pub spec fn YearClash.is_in(self, rule: Rule) -> Bool {
+internal spec fn YearClash.is_in(self, rule: Rule) -> Bool {
   rule.wants(@fires_on, @at)
     and not rule.wants(@skips, @at)
     and (@skips.month, @skips.day) == (@fires_on.month, @fires_on.day)
@@ -54,7 +54,7 @@ pub spec fn YearClash.is_in(self, rule: Rule) -> Bool {
 }
 
 // Says whether this is one of the rule's own parts, and fires on just one of the two dates.
-pub spec fn YearClash.is_caused_by(self, part: Part, rule: Rule) -> Bool {
+internal spec fn YearClash.is_caused_by(self, part: Part, rule: Rule) -> Bool {
   rule.has_part(part) and part.wants(@fires_on, @at) != part.wants(@skips, @at)
 }
 
