@@ -10,7 +10,7 @@
 1. My job runs at every minute that I asked for, and at no other.
 2. My job never starts twice in the same minute.
 3. If cron can't express my schedule, I get a refusal and never something close to it.
-4. If cron can express my schedule, I'm not refused, and the reason that I'm given for a refusal is true.
+4. If cron can express my schedule, I get its lines, however many parts it has, and the reason that I'm given for a refusal is true.
 5. A line means the same in any cron that has ranges and steps.
 6. I'm never given two lines that differ in only one field, where one line would do.
 

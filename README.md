@@ -51,16 +51,25 @@ An interval or a length that isn't a positive whole number of minutes fails with
 Only the minutes matter, and not how they were built. So `every(7h)` is expressed with weekdays, and `every(5h).plus(every(1h))` is `0 * * * *`.
 
 ## What's proved
-These hold for every date from the year 0 to 9999.
-- If you get lines, one of them fires at each of the schedule's minutes, and none at any other. That they match the schedule on each month, day and weekday is checked on every call, which would panic and not return a wrong answer. That the match then holds in every year is proved.
-- If a schedule is refused, it fires on and skips the dates that the refusal gives, and no set of these lines could express it.
-- A schedule from `every` has just the minutes that are a whole number of intervals from its time and date. `plus`, `during` and `except` give the minutes that the table above says, and `Schedule.fires_at` answers by the same definition.
+These hold for every schedule, and every date from the year 0 to 9999.
+- **Each call gives the minutes that the table says,** and so do the defaults of `every` and the list `workdays`. `Schedule.fires_at` answers by the same definition. A duration is rejected just when it isn't a positive whole number of minutes.
+- **The text that you paste is right.** One printed line runs at each of the schedule's minutes, and none at any other. `Line.fires_at` agrees with the text.
+- **The text is portable.** It's five fields of `*`, numbers in range, lists, ranges and steps. `*/n` is only used where n divides the field, and never in a day field. A day field that isn't `*` leaves some value out.
+- **If cron can express a schedule, you get its lines.** No call panics or loops forever, however many parts the schedule has, and it's only refused if no list of `Line`s could express it.
+- **A refusal is true.** The schedule fires on and skips the dates that it gives. An interval that it names is one that the schedule was built with, doesn't divide a week, and tells those dates apart. If it blames leap years, the dates are in a leap and a common February, and one of the schedule's counts from the month's end tells them apart.
 
-The proofs are about a `Line`'s fields. These are only tested, against a plain model and the independent cron reader in `zone`:
-- A line's text has those fields, and cron reads it as `Line.fires_at` does.
-- The other calls in the table give the minutes that they say, `every` has those defaults, and only invalid durations are rejected.
-- `cron_lines` doesn't panic, and a refusal names the right cause.
-- No two lines differ in just one field. The number of lines isn't always the smallest possible.
+`cron_lines` also checks its lines against the schedule on every call, and that check is proved to pass.
+
+The proofs stop in these places:
+- "Runs" and "portable" mean what src/crontab.stet says, which is our reading of crontab(5). Tests compare the lines with the independent cron reader in `zone`, but no real cron daemon has run them.
+- They suppose that memory and time don't run out.
+- An hour, a minute or a day of the month has a ranged type, so passing one that's out of range is a panic in your own code.
+
+These are only tested:
+- **No two lines differ in just one field,** and the lines come in the order that NOTES.md gives.
+- **There are few lines.** Whatever one line can say gets one. In small cases where a search finds the fewest possible, there's at most one more than that, and fewer than 2 in 100 get that one. Forty larger schedules may not get more lines than they do today.
+- A refusal's sentence says what its fields do, and where several parts tell its dates apart, it names one that isn't hidden by the rest.
+- `Time.of` accepts just the real times.
 
 ## Speed
-An ordinary schedule takes a few milliseconds, and one with different random times on every date about half a second. The time grows with the number of parts: 1,000 take a tenth of a second, and 10,000 a few seconds. The slow case is a schedule that hides several drifting intervals, as the `every(5h)` example hides one. Each day of the 10,000 years may then be checked, which takes seconds.
+An ordinary schedule takes a few milliseconds, and one with different random times on every date about half a second. There's no limit on the number of parts, and the time grows in step with it: 1,000 take a tenth of a second, and 200,000 about 20 seconds and 30 MB. The slow case is a schedule that hides several drifting intervals, as the `every(5h)` example hides one. Each day of the 10,000 years may then be checked, which takes seconds.
