@@ -1,7 +1,8 @@
 // Schedules that are far larger than a person would write.
 
-import cronlines { Month, Time, at, every, yearly }
+import cronlines { Month, Time, at, between, every, yearly }
 import random
+import ./helpers { texts }
 
 test "a schedule with different random times on every date is expressed" {
   set_time_limit(120s)
@@ -23,4 +24,15 @@ test "hidden intervals that make every year different are followed to the end" {
 
   schedule = every(1h).plus(every(10_007h)).plus(every(10_009h))
   expect schedule.cron_lines().map(line => "{line}") == ["0 * * * *"]
+}
+
+test "a schedule that's used twice in each of 20 changes is expressed" {
+  mornings = between(Time(9), Time(12))
+  var schedule = every(1h)
+  for day in 1..=20 {
+    holiday = yearly(:december, day)
+    schedule = schedule.except(holiday).plus(schedule.during(holiday).during(mornings))
+  }
+
+  expect texts(schedule) == ["0 * * 1-11 *", "0 * 21-31 12 *", "0 9-11 1-20 12 *"]
 }
