@@ -1,3 +1,4 @@
+import ./calendar { DayOfMonth }
 import ./values { Values }
 
 const monday = Date { year: 2027, month: 1, day: 4 }
@@ -24,4 +25,36 @@ test "where both sides differ, the first is the cause, whichever is longer" {
   long = Rule.of(fourths).joined(:both, Rule.of(:months(Values.only(1))))
   expect short.joined(:either, long).cause_of_difference(monday, tuesday, Time(9)) == mondays
   expect long.joined(:either, short).cause_of_difference(monday, tuesday, Time(9)) == fourths
+}
+
+// One call, which makes a part or joins any two of the rules so far, counted back from the latest.
+type Call = days(List<DayOfMonth>) | join(Join, Back, Back)
+type Back = Int where 0 <= it <= 3
+
+test "a rule has at most one step for each call, however often a rule is reused" (
+  calls: [Call; 16],
+  day: DayOfMonth,
+) {
+  date = Date { year: 2027, month: 1, day }
+  var rules: List<Rule> = [Rule.of(:days(Values.only(1)))], wanted: List<Bool> = [day == 1]
+  for call in calls {
+    match call {
+      :days(listed) => {
+        rules.push(Rule.of(:days(Values.of(listed.map(each => each)))))
+        wanted.push(listed.has(day))
+      }
+      :join(join, first_back, second_back) => {
+        first = max(rules.size - 1 - first_back, 0)
+        second = max(rules.size - 1 - second_back, 0)
+        rules.push((copy rules[first]).joined(join, copy rules[second]))
+        wanted.push(join.wants(wanted[first], wanted[second]))
+      }
+    }
+  }
+
+  for index, rule in rules {
+    expect rule.steps.size <= index + 1
+    expect rule.fires_at(date, Time(9)) == wanted[index]
+    expect rule.times_on(date).has(Time(9)) == wanted[index]
+  }
 }
