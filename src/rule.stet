@@ -1,6 +1,7 @@
 // What a schedule is made of, and the minutes that it asks for.
 //
-// A rule is a flat list of steps and not a tree, so that no schedule is too deep to walk.
+// A rule is a flat list of steps and not a tree, so that no schedule is too deep to walk. It holds
+// each step once, so a schedule that's used many times over is still only walked once.
 
 import time { Date }
 import ./calendar { Time }
@@ -28,49 +29,38 @@ fn Join.times(self, first: Times, second: Times) -> Times {
   }
 }
 
-// The steps work on a stack. A part adds its answer, and a join replaces the top two with one.
-type Step = part(Part) | join(Join, Top)
+// A join gives the places of its two sides, which are earlier steps.
+type Step = part(Part) | join(Join, Size, Size)
 
-// Which of a join's two sides is on top of the stack.
-type Top = first | second
+// The step at `whole` stands for the whole rule.
+pub type Rule { steps: List<Step>, places: Map<Step, Size>, whole: Size }
+  claim looks_back(@steps) and are_places_in(@places, @steps) and @whole < @steps.size
 
-// Replaces the top two answers with what they make together.
-inline fn Top.reduce<T: Owned>(self, edit stack: List<T>, together: pure fn(T, T) -> T) {
-  under = stack.size - 2
-  (first, second) = if self is :first { (under + 1, under) } else { (under, under + 1) }
-  stack[under] = together(stack[first], stack[second])
-  stack.truncate(under + 1)
+spec fn looks_back(steps: [Step]) -> Bool {
+  every place, step in steps {
+    if step is :join(_, first, second) { first < place and second < place }
+  }
 }
 
-pub type Rule { steps: List<Step> }
-  claim never_runs_short(@steps) and height(@steps) == 1
-
-// Returns the size of the stack that the steps leave.
-spec fn height(steps: [Step]) -> Int {
-  steps.sum(step => if step is :part(_) { 1 } else { -1 })
+spec fn are_places_in(places: Map<Step, Size>, steps: [Step]) -> Bool {
+  every step, place in places { place < steps.size and steps[place] == step }
 }
 
-spec fn never_runs_short(steps: [Step]) -> Bool {
-  every index, step in steps { step is :part(_) or height(steps[..index]) >= 2 }
-}
+// Says whether the step at this place wants that minute.
+spec fn answer(steps: [Step], place: Int, date: Date, at: Time) -> Bool {
+  decreases place
 
-// Returns the stack that the steps leave, if a part's answer is whether it wants that minute.
-spec fn answers(steps: [Step], date: Date, at: Time) -> [Bool] {
-  claim if never_runs_short(steps) { result.size == height(steps) }
-
-  last = steps.last() else return []
-  stack = answers(steps[..steps.size - 1], date, at)
-  under = stack.size - 2
-  match last {
-    :part(part) => stack + [part.wants(date, at)]
-    :join(_, _) if under < 0 => stack
-    :join(join, :second) => stack[..under] + [join.wants(stack[under], stack[under + 1])]
-    :join(join, :first) => stack[..under] + [join.wants(stack[under + 1], stack[under])]
+  if not (0 <= place < steps.size) { return false }
+  match steps[place] {
+    :part(part) => part.wants(date, at)
+    :join(join, first, second) => first < place
+      and second < place
+      and join.wants(answer(steps, first, date, at), answer(steps, second, date, at))
   }
 }
 
 // What a rule means, for claims to use.
-pub spec fn Rule.wants(self, date: Date, at: Time) -> Bool { answers(@steps, date, at).has(true) }
+pub spec fn Rule.wants(self, date: Date, at: Time) -> Bool { answer(@steps, @whole, date, at) }
 
 // Says whether the rule was made with this part.
 pub spec fn Rule.has_part(self, part: Part) -> Bool {
@@ -81,11 +71,13 @@ pub fn Rule.of(take part: Part) -> Rule {
   claim every date: Date, at: Time { result.wants(date, at) == (old part).wants(date, at) }
   claim every each: Part { result.has_part(each) == (each == old part) }
 
-  Rule { steps: [:part(part)] }
+  step = Step.part(part)
+  var places = Map<Step, Size>()
+  places[step] = 0
+  Rule { steps: [step], places, whole: 0 }
 }
 
-// The shorter side goes after the longer one. So a long chain is quick to build from either end,
-// and its stack stays low.
+// The shorter side is added to the longer one, so a long chain is quick to build from either end.
 pub fn Rule.joined(take self, join: Join, take other: Rule) -> Rule {
   claim every date: Date, at: Time {
     result.wants(date, at) == join.wants((old self).wants(date, at), (old other).wants(date, at))
@@ -95,76 +87,134 @@ pub fn Rule.joined(take self, join: Join, take other: Rule) -> Rule {
     result.has_part(part) == ((old self).has_part(part) or (old other).has_part(part))
   }
 
-  proof chaining_joins_answers(@steps, other.steps, join, :second)
-  proof chaining_joins_answers(other.steps, @steps, join, :first)
   if @steps.size >= other.steps.size {
-    Rule { steps: chained(@steps, other.steps, join, :second) }
+    var rule = self
+    second = rule.add_all(other)
+    rule.whole = rule.add(:join(join, rule.whole, second))
+    rule
   } else {
-    Rule { steps: chained(other.steps, @steps, join, :first) }
+    var rule = other
+    first = rule.add_all(self)
+    rule.whole = rule.add(:join(join, first, rule.whole))
+    rule
   }
 }
 
-fn chained(take lower: List<Step>, take upper: List<Step>, join: Join, top: Top) -> List<Step> {
-  var steps = lower
-  steps.append(upper)
-  steps.push(:join(join, top))
-  steps
-}
+// Adds a step unless it's there already, and returns its place.
+fn Rule.add(edit self, step: Step) -> Size {
+  proved require if step is :join(_, first, second) { first < @steps.size and second < @steps.size }
 
-// One rule's steps leave the answer of the other's alone, so the join finds just those two.
-proof fn chaining_joins_answers(lower: [Step], upper: [Step], join: Join, top: Top) {
-  require never_runs_short(lower), height(lower) == 1, never_runs_short(upper), height(upper) == 1
+  claim result < @steps.size and @steps[result] == step
+  claim @steps == old @steps or @steps == old @steps + [step]
+  claim @whole == old @whole
+  claim @keeps_answers_of(old self)
 
-  spec steps = lower + upper + [:join(join, top)]
-  claim never_runs_short(steps) and height(steps) == 1
-  claim every date: Date, at: Time {
-    answers(lower + upper, date, at) == answers(lower, date, at) + answers(upper, date, at)
+  if @places.get(step) is some(place) { return place }
+
+  place = @steps.size
+  prove every earlier in 0..place {
+    every date: Date, at: Time {
+      answer(@steps + [step], earlier, date, at) == answer(@steps, earlier, date, at)
+    }
   } by {
-    answers_pile_up(lower, upper, date, at)
+    later_steps_change_no_answer(@steps, step, earlier)
+  }
+
+  @steps.push(step)
+  @places[step] = place
+  place
+}
+
+spec fn Rule.keeps_answers_of(self, before: Rule) -> Bool {
+  @steps.size >= before.steps.size and every place: Int, date: Date, at: Time {
+    if 0 <= place < before.steps.size {
+      answer(@steps, place, date, at) == answer(before.steps, place, date, at)
+    }
   }
 }
 
-proof fn answers_pile_up(lower: [Step], upper: [Step], date: Date, at: Time) {
-  require never_runs_short(upper)
+proof fn later_steps_change_no_answer(steps: [Step], step: Step, place: Int) {
+  require place < steps.size
 
-  claim answers(lower + upper, date, at) == answers(lower, date, at) + answers(upper, date, at)
+  claim every date: Date, at: Time {
+    answer(steps + [step], place, date, at) == answer(steps, place, date, at)
+  }
+
+  decreases place
+
+  if place >= 0 and steps[place] is :join(_, first, second) and first < place and second < place {
+    later_steps_change_no_answer(steps, step, first)
+    later_steps_change_no_answer(steps, step, second)
+  }
+}
+
+// Adds another rule's steps, and returns the place that stands for the whole of it.
+fn Rule.add_all(edit self, other: Rule) -> Size {
+  claim result < @steps.size and @whole == old @whole and @keeps_answers_of(old self)
+  claim every date: Date, at: Time { answer(@steps, result, date, at) == other.wants(date, at) }
+  claim every part: Part {
+    @has_part(part) == ((old self).has_part(part) or other.has_part(part))
+  }
+
+  var moved = List<Size>()
+  for index, step in other.steps {
+    invariant moved.size == index and @whole == old @whole and @keeps_answers_of(old self)
+    invariant every place in moved { place < @steps.size }
+    invariant every date: Date, at: Time {
+      every from, to in moved {
+        answer(@steps, to, date, at) == answer(other.steps, from, date, at)
+      }
+    }
+
+    invariant every part: Part {
+      @has_part(part) == ((old self).has_part(part) or other.steps[..index].has(:part(part)))
+    }
+
+    moved.push(@add(match step {
+      :part(_) => step
+      :join(join, first, second) => :join(join, moved[first], moved[second])
+    }))
+  }
+
+  moved[other.whole]
 }
 
 pub fn Rule.fires_at(self, date: Date, at: Time) -> Bool {
   claim result == @wants(date, at)
 
-  var stack = List<Bool>()
+  var answers = List<Bool>()
   for index, step in @steps {
-    invariant stack == answers(@steps[..index], date, at)
+    invariant answers.size == index
+    invariant every place, each in answers { each == answer(@steps, place, date, at) }
 
-    match step {
-      :part(part) => stack.push(part.fires_at(date, at))
-      :join(join, top) => top.reduce(edit stack, (first, second) => join.wants(first, second))
-    }
+    answers.push(match step {
+      :part(part) => part.fires_at(date, at)
+      :join(join, first, second) => join.wants(answers[first], answers[second])
+    })
   }
 
-  stack[0]
+  answers[@whole]
 }
 
 // Returns all the times at which the rule fires on one date.
 pub fn Rule.times_on(self, date: Date) -> Times {
   claim every at: Time { result.has(at) == @wants(date, at) }
 
-  var stack = List<Times>()
-  stack.reserve(4)  // This is enough for most rules, and growing it was much of their time.
+  var times = List<Times>()
+  times.reserve(@steps.size)
   for index, step in @steps {
-    invariant stack.size == height(@steps[..index])
+    invariant times.size == index
     invariant every at: Time {
-      every level, times in stack { times.has(at) == answers(@steps[..index], date, at)[level] }
+      every place, each in times { each.has(at) == answer(@steps, place, date, at) }
     }
 
-    match step {
-      :part(part) => stack.push(part.times_on(date))
-      :join(join, top) => top.reduce(edit stack, (first, second) => join.times(first, second))
-    }
+    times.push(match step {
+      :part(part) => part.times_on(date)
+      :join(join, first, second) => join.times(times[first], times[second])
+    })
   }
 
-  stack[0]
+  times[@whole]
 }
 
 // Whether some of a rule fires on each of two dates. If those differ, it's because of `cause`.
@@ -175,33 +225,38 @@ pub fn Rule.cause_of_difference(self, one: Date, other: Date, at: Time) -> Part 
   claim @has_part(result)
   claim if @wants(one, at) != @wants(other, at) { result.wants(one, at) != result.wants(other, at) }
 
-  var stack = List<Comparison>()
+  var compared = List<Comparison>()
   for index, step in @steps {
-    invariant stack.size == height(@steps[..index])
-    invariant every level, each in stack {
-      each.on_one == answers(@steps[..index], one, at)[level]
-        and each.on_other == answers(@steps[..index], other, at)[level]
+    invariant compared.size == index
+    invariant every place, each in compared {
+      each.on_one == answer(@steps, place, one, at)
+        and each.on_other == answer(@steps, place, other, at)
+        and @has_part(each.cause)
     }
 
-    invariant every each in stack {
+    invariant every each in compared {
       if each.on_one != each.on_other { each.cause.wants(one, at) != each.cause.wants(other, at) }
     }
 
-    match step {
-      :part(part) => stack.push(Comparison {
+    compared.push(match step {
+      :part(part) => Comparison {
         on_one: part.fires_at(one, at),
         on_other: part.fires_at(other, at),
         cause: part,
-      })
-      :join(join, top) => top.reduce(edit stack, (first, second) => Comparison {
-        on_one: join.wants(first.on_one, second.on_one),
-        on_other: join.wants(first.on_other, second.on_other),
-        cause: if first.on_one != first.on_other { first.cause } else { second.cause },
-      })
-    }
+      }
+      :join(join, first_place, second_place) => {
+        first = compared[first_place]
+        second = compared[second_place]
+        Comparison {
+          on_one: join.wants(first.on_one, second.on_one),
+          on_other: join.wants(first.on_other, second.on_other),
+          cause: if first.on_one != first.on_other { first.cause } else { second.cause },
+        }
+      }
+    })
   }
 
-  stack[0].cause
+  compared[@whole].cause
 }
 
 // A rule can only tell two dates apart if one of its parts does.
@@ -212,15 +267,15 @@ pub proof fn Rule.follows_its_parts(self, one: Date, other: Date, at: Time) {
 
   claim @wants(one, at) == @wants(other, at)
 
-  like_parts_give_like_answers(@steps, one, other, at)
+  like_parts_give_like_answers(@steps, @whole, one, other, at)
 }
 
-proof fn like_parts_give_like_answers(steps: [Step], one: Date, other: Date, at: Time) {
+proof fn like_parts_give_like_answers(steps: [Step], place: Int, one: Date, other: Date, at: Time) {
   require every step in steps {
     if step is :part(part) { part.wants(one, at) == part.wants(other, at) }
   }
 
-  claim answers(steps, one, at) == answers(steps, other, at)
+  claim answer(steps, place, one, at) == answer(steps, place, other, at)
 }
 
 // Says whether any of the rule's cycles has this interval.

@@ -34,5 +34,5 @@ test "a schedule that's used twice in each of 20 changes is expressed" {
     schedule = schedule.except(holiday).plus(schedule.during(holiday).during(mornings))
   }
 
-  expect texts(schedule) == ["0 * * 1-11 *", "0 * 21-31 12 *", "0 9-11 1-20 12 *"]
+  expect texts(schedule) == ["0 * * 1-11 *", "0 0-8,12-23 21-31 12 *", "0 9-11 * 12 *"]
 }
