@@ -68,7 +68,8 @@ The proofs stop in these places:
 These are only tested:
 - **No two lines differ in just one field,** and the lines come in the order that NOTES.md gives.
 - **There are few lines.** Whatever one line can say gets one. In small cases where a search finds the fewest possible, there's at most one more than that, and fewer than 2 in 100 get that one. Forty larger schedules may not get more lines than they do today.
-- A refusal's sentence says what its fields do, and where several parts tell its dates apart, it names one that isn't hidden by the rest.
+- A refusal's sentence says what its fields do.
+- Where several parts tell a refusal's dates apart, it doesn't name one that's inside something that treats the two alike. Nor does it name one that only shares the minutes out, as alternate weeks do between two crews, though that's only tested where no two parts have the same drifting interval. A schedule may have other faults than the one that's named.
 - `Time.of` accepts just the real times.
 
 ## Speed

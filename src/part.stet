@@ -53,6 +53,11 @@ pub fn Part.times_on(self, date: Date) -> Times {
   }
 }
 
+// Returns a cycle's interval in minutes, or 0 for a part that follows the calendar.
+pub fn Part.interval(self) -> Int {
+  if self is :cycle(cycle) { cycle.interval } else { 0 }
+}
+
 fn day_from_end(date: Date) -> Int { time.days_in_month(date.year, date.month) - date.day + 1 }
 
 fn whole_day_if(is_wanted: Bool) -> Times {

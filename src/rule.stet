@@ -182,18 +182,34 @@ fn Rule.add_all(edit self, other: Rule) -> Size {
 pub fn Rule.fires_at(self, date: Date, at: Time) -> Bool {
   claim result == @wants(date, at)
 
+  @answers(_ => date, at)[@whole]
+}
+
+// Says whether each step fires at this time, if each part is asked about the date that it's given.
+fn Rule.answers(self, date_for: pure fn(Part) -> Date, at: Time) -> List<Bool> {
+  claim result.size == @steps.size
+  claim every date: Date {
+    if every part: Part { date_for(part) == date } {
+      every place, each in result { each == answer(@steps, place, date, at) }
+    }
+  }
+
   var answers = List<Bool>()
   for index, step in @steps {
     invariant answers.size == index
-    invariant every place, each in answers { each == answer(@steps, place, date, at) }
+    invariant every date: Date {
+      if every part: Part { date_for(part) == date } {
+        every place, each in answers { each == answer(@steps, place, date, at) }
+      }
+    }
 
     answers.push(match step {
-      :part(part) => part.fires_at(date, at)
+      :part(part) => part.fires_at(date_for(part), at)
       :join(join, first, second) => join.wants(answers[first], answers[second])
     })
   }
 
-  answers[@whole]
+  answers
 }
 
 // Returns all the times at which the rule fires on one date.
@@ -217,46 +233,59 @@ pub fn Rule.times_on(self, date: Date) -> Times {
   times[@whole]
 }
 
-// Whether some of a rule fires on each of two dates. If those differ, it's because of `cause`.
-type Comparison { on_one: Bool, on_other: Bool, cause: Part }
-
-// Follows a difference between two dates down to the part that causes it.
+// Finds the part to blame for a difference between two dates.
+//
+// A suspect may only share the minutes out, as alternate weeks do between two crews. So the
+// suspects are moved from one date to the other, longest interval first, and the one that changes
+// the rule's answer is the cause. Parts with the same interval move together.
 pub fn Rule.cause_of_difference(self, one: Date, other: Date, at: Time) -> Part {
-  claim @has_part(result)
-  claim if @wants(one, at) != @wants(other, at) { result.wants(one, at) != result.wants(other, at) }
+  proved require @wants(one, at) != @wants(other, at)
 
-  var compared = List<Comparison>()
-  for index, step in @steps {
-    invariant compared.size == index
-    invariant every place, each in compared {
-      each.on_one == answer(@steps, place, one, at)
-        and each.on_other == answer(@steps, place, other, at)
-        and @has_part(each.cause)
-    }
+  claim @has_part(result) and result.wants(one, at) != result.wants(other, at)
 
-    invariant every each in compared {
-      if each.on_one != each.on_other { each.cause.wants(one, at) != each.cause.wants(other, at) }
-    }
-
-    compared.push(match step {
-      :part(part) => Comparison {
-        on_one: part.fires_at(one, at),
-        on_other: part.fires_at(other, at),
-        cause: part,
-      }
-      :join(join, first_place, second_place) => {
-        first = compared[first_place]
-        second = compared[second_place]
-        Comparison {
-          on_one: join.wants(first.on_one, second.on_one),
-          on_other: join.wants(first.on_other, second.on_other),
-          cause: if first.on_one != first.on_other { first.cause } else { second.cause },
-        }
-      }
-    })
+  var suspects = @suspects(one, other, at)
+  suspects.sort_by(part => -part.interval())
+  before = @fires_at(one, at)
+  var low = 0, high = suspects.size - 1
+  while low < high {
+    middle = (low + high) / 2
+    moved = Set.of(suspects[..middle + 1].map(part => part.interval()))
+    after = @answers(part => if moved.has(part.interval()) { other } else { one }, at)[@whole]
+    if after == before { low = middle + 1 } else { high = middle }
   }
 
-  compared[@whole].cause
+  suspects[low]
+}
+
+// Returns the parts that tell two dates apart, and aren't only inside steps that don't.
+fn Rule.suspects(self, one: Date, other: Date, at: Time) -> List<Part> {
+  claim if @wants(one, at) != @wants(other, at) { result.size > 0 }
+  claim every part in result {
+    @has_part(part) and part.wants(one, at) != part.wants(other, at)
+  }
+
+  on_one = @answers(_ => one, at)
+  on_other = @answers(_ => other, at)
+  var suspects = List<Part>(), is_reached = List.filled(@steps.size, false)
+  is_reached[@whole] = true
+  for place, step in reverse @steps {
+    invariant is_reached.size == @steps.size
+    invariant if on_one[@whole] != on_other[@whole] and suspects.size == 0 {
+      any earlier in 0..place { is_reached[earlier] and on_one[earlier] != on_other[earlier] }
+    }
+
+    if not is_reached[place] or on_one[place] == on_other[place] { continue }
+
+    match step {
+      :part(part) => suspects.push(part)
+      :join(_, first, second) => {
+        is_reached[first] = true
+        is_reached[second] = true
+      }
+    }
+  }
+
+  suspects
 }
 
 // A rule can only tell two dates apart if one of its parts does.

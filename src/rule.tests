@@ -1,4 +1,5 @@
 import ./calendar { DayOfMonth }
+import ./cycle { Cycle }
 import ./values { Values }
 
 const monday = Date { year: 2027, month: 1, day: 4 }
@@ -18,13 +19,17 @@ test "a chain of 200,000 parts is walked, from whichever end it was built" {
   expect rule.cause_of_difference(monday, tuesday, Time(9)) == mondays
 }
 
-test "where both sides differ, the first is the cause, whichever is longer" {
-  mondays = Part.weekdays(Values.only(1))
-  fourths = Part.days(Values.only(4))
-  short = Rule.of(mondays)
-  long = Rule.of(fourths).joined(:both, Rule.of(:months(Values.only(1))))
-  expect short.joined(:either, long).cause_of_difference(monday, tuesday, Time(9)) == mondays
-  expect long.joined(:either, short).cause_of_difference(monday, tuesday, Time(9)) == fourths
+fn every_few_days(count: Int) -> Part {
+  :cycle(Cycle { date: monday, from: Time(9), length: 1, interval: count * 1440 })
+}
+
+test "where both sides differ, the shorter interval is the cause, whichever side it's on" {
+  (in_short, in_long) = each((2, 3), (3, 2))
+  short = Rule.of(every_few_days(in_short))
+  long = Rule.of(every_few_days(in_long)).joined(:both, Rule.of(:months(Values.only(1))))
+  cause = every_few_days(2)
+  expect short.joined(:either, long).cause_of_difference(monday, tuesday, Time(9)) == cause
+  expect long.joined(:either, short).cause_of_difference(monday, tuesday, Time(9)) == cause
 }
 
 // One call, which makes a part or joins any two of the rules so far, counted back from the latest.
