@@ -52,7 +52,7 @@ Only the minutes matter, and not how they were built. So `every(7h)` is expresse
 
 ## What's proved
 These hold for every schedule, and every date from the year 0 to 9999.
-- **Each call gives the minutes that the table says,** and so do the defaults of `every` and the list `workdays`. `Schedule.fires_at` answers by the same definition. A duration is rejected just when it isn't a positive whole number of minutes.
+- **Each call gives the minutes that the table says,** and so do the defaults of `every` and the list `workdays`. `Schedule.fires_at` answers by the same definition. A duration is rejected just when it isn't a positive whole number of minutes, and `Time.of` accepts just the real times.
 - **The text that you paste is right.** One printed line runs at each of the schedule's minutes, and none at any other. `Line.fires_at` agrees with the text.
 - **The text is portable.** It's five fields of `*`, numbers in range, lists, ranges and steps. `*/n` is only used where n divides the field, and never in a day field. A day field that isn't `*` leaves some value out.
 - **If cron can express a schedule, you get its lines.** No call panics or loops forever, however many parts the schedule has, and it's only refused if no list of `Line`s could express it.
@@ -70,7 +70,6 @@ These are only tested:
 - **There are few lines.** Whatever one line can say gets one. In small cases where a search finds the fewest possible, there's at most one more than that, and fewer than 2 in 100 get that one. Forty larger schedules may not get more lines than they do today.
 - A refusal's sentence says what its fields do.
 - Where several parts tell a refusal's dates apart, it doesn't name one that's inside something that treats the two alike. Nor does it name one that only shares the minutes out, as alternate weeks do between two crews, though that's only tested where no two parts have the same drifting interval. A schedule may have other faults than the one that's named.
-- `Time.of` accepts just the real times.
 
 ## Speed
 An ordinary schedule takes a few milliseconds, and one with different random times on every date about half a second. There's no limit on the number of parts, and the time grows in step with it: 1,000 take a tenth of a second, and 200,000 up to three minutes and 200 MB. A schedule that you use several times in another only counts once. The slow case is a schedule that hides several drifting intervals, as the `every(5h)` example hides one. Each day of the 10,000 years may then be checked, which takes seconds.

@@ -43,6 +43,9 @@ pub fn Time.new(hour: Hour, minute: Minute = 0) -> Time { Time { hour, minute } 
 
 // Returns none if there's no such time, which suits numbers that come from outside.
 pub fn Time.of(hour: Int, minute: Int) -> Time? {
+  claim (result is not none) == (0 <= hour < 24 and 0 <= minute < 60)
+  claim if result is some(found) { found.hour == hour and found.minute == minute }
+
   Time { hour: try Hour.of(hour), minute: try Minute.of(minute) }
 }
 
