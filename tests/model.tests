@@ -160,23 +160,38 @@ fn expect_true_reason(wish: Wish, refusal: Refusal) {
       expect skips_same_day.month == fires_on.month == skips_same_weekday.month
       expect skips_same_day.day == fires_on.day
       expect skips_same_weekday.weekday() == fires_on.weekday()
+      expect "{refusal}".ends_with(
+        "fires at {clock(at)} on {spelled(fires_on)}, but not on {spelled(skips_same_day)} or "
+          + spelled(skips_same_weekday)
+      )
     }
     :interval_drifts(interval, clash) => {
       expect 10_080 % (interval / 1m) != 0
       expect wish.causes(clash).any(cause => cause.interval() == interval)
-      expect_year_clash(wish, clash)
+      expect_year_clash(wish, clash, "{refusal}")
     }
     :depends_on_leap_year(clash) => {
       expect time.days_in_month(clash.fires_on.year, 2) != time.days_in_month(clash.skips.year, 2)
       expect clash.skips.month == 2
       expect wish.causes(clash).any(cause => cause is :days_from_end(_))
-      expect_year_clash(wish, clash)
+      expect_year_clash(wish, clash, "{refusal}")
     }
   }
 }
 
-fn expect_year_clash(wish: Wish, clash: YearClash) {
+fn clock(at: Time) -> Text {
+  "{at.hour / 10}{at.hour % 10}:{at.minute / 10}{at.minute % 10}"
+}
+
+const weekday_names = ["Monday", "Tuesday", "Wednesday", "Thursday", "Friday", "Saturday", "Sunday"]
+
+fn spelled(date: Date) -> Text { "{weekday_names[date.weekday() - 1]} {date}" }
+
+fn expect_year_clash(wish: Wish, clash: YearClash, sentence: Str) {
   YearClash { at, fires_on, skips } = clash
+  expect sentence.contains(
+    "fires at {clock(at)} on {spelled(fires_on)} but not on {spelled(skips)},"
+  )
   expect wish.wants(fires_on, at) and not wish.wants(skips, at)
   expect (skips.month, skips.day, skips.weekday())
     == (fires_on.month, fires_on.day, fires_on.weekday())
