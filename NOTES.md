@@ -1,17 +1,17 @@
 # Notes
 
 ## Open questions about the spec
-- **Which cron?** Crons disagree on whether a day field such as `*/2` counts as restricted, and Vixie cron's answer allows a trick that gives Friday the 13th. The lines use only what they agree on, so there's no `L`, no `#` and no such trick, and a schedule that needs one is refused.
-- **Which clock?** The spec names no time zone. Times are readings of the clock that cron runs by, and every day has 1,440 minutes. What happens when that clock changes for daylight saving is up to the cron.
+- **Which cron?** Crons disagree on whether a day field such as `*/2` counts as restricted, and Vixie cron's answer allows a trick that gives Friday the 13th. The lines use only what they agree on, so there's no `L`, no `#` and no such trick, and a schedule that needs one is refused. A line that restricts both day fields relies on crontab(5)'s rule that either may match, which some schedulers, such as dcron and Quartz, don't follow.
+- **Which clock?** The spec names no time zone. Times are readings of the clock that cron runs by, and every day has 1,440 minutes. What happens when that clock changes for daylight saving is up to the cron, so rules 1 and 2 may not hold in that hour. Vixie cron makes up for a change only on lines whose minute and hour don't start with `*`, so two lines of one schedule may be treated differently, as `every(90m)`'s are. Should every line be written to get the same treatment?
 - **Is a schedule that never fires a mistake?** February 30 gives an empty list and not a refusal, since no lines fire at exactly those times.
-- **How small is "small"?** Compatible lines are merged, but there's no promise that the result is the smallest possible.
+- **How small is "small"?** Compatible lines are merged, but there's no promise that the result is the smallest possible. Two values in each of four fields can get 7 lines where 5 would do. Is that close enough?
 
 ## Rules that must always hold
 1. My job runs at every minute that I asked for, and at no other.
 2. My job never starts twice in the same minute.
 3. If cron can't express my schedule, I get a refusal and never something close to it.
 4. If cron can express my schedule, I get its lines, however many parts it has, and the reason that I'm given for a refusal is true.
-5. A line means the same in any cron that has ranges and steps.
+5. A line means the same in any cron that follows crontab(5), and has ranges and steps.
 6. I'm never given two lines that differ in only one field, where one line would do.
 
 ## Other rules

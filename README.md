@@ -67,9 +67,9 @@ The proofs stop in these places:
 
 These are only tested:
 - **No two lines differ in just one field,** and the lines come in the order that NOTES.md gives.
-- **There are few lines.** Whatever one line can say gets one. In small cases where a search finds the fewest possible, there's at most one more than that, and fewer than 2 in 100 get that one. Forty larger schedules may not get more lines than they do today.
+- **There are few lines.** Whatever one line can say gets one. Where only three fields vary, with twelve combinations or fewer, the cases that are searched get at most one more than the fewest possible. That doesn't carry over to larger ones, which can get several more. Forty larger schedules may not get more lines than they do today.
 - A refusal's sentence says what its fields do.
 - Where several parts tell a refusal's dates apart, it doesn't name one that's inside something that treats the two alike. Nor does it name one that only shares the minutes out, as alternate weeks do between two crews, though that's only tested where no two parts have the same drifting interval. A schedule may have other faults than the one that's named.
 
 ## Speed
-An ordinary schedule takes a few milliseconds, and one with different random times on every date about half a second. There's no limit on the number of parts, and the time grows in step with it: 1,000 take a tenth of a second, and 200,000 up to three minutes and 200 MB. A schedule that you use several times in another only counts once. The slow case is a schedule that hides several drifting intervals, as the `every(5h)` example hides one. Each day of the 10,000 years may then be checked, which takes seconds.
+An ordinary schedule takes a few milliseconds, and one with different random times on every date about half a second. There's no limit on the number of parts, and the time grows in step with it: 1,000 take a tenth of a second, and 200,000 up to three minutes and 200 MB. A schedule that you use several times in another only counts once. The slow case is a schedule that hides several drifting intervals, as the `every(5h)` example hides one. Each day of the 10,000 years may then be checked against each part, which takes about 3 seconds for four parts, and half a minute for 900.
