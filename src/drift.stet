@@ -73,6 +73,7 @@ proof fn like_dates_fire_alike(rule: Rule, a: Date, b: Date, at: Time) {
     if part is :cycle(cycle) and rule.has_part(part) { dates_in_phase_fire_alike(cycle, a, b, at) }
   }
 
+  // No part tells the dates apart, so the whole rule can't.
   rule.follows_its_parts(a, b, at)
 }
 

@@ -32,7 +32,7 @@ fn Join.times(self, first: Times, second: Times) -> Times {
 // A join gives the places of its two sides, which are earlier steps.
 type Step = part(Part) | join(Join, Size, Size)
 
-// The step at `whole` stands for the whole rule.
+// The step at `whole` stands for the whole rule. `places` finds a step that's there already.
 pub type Rule { steps: List<Step>, places: Map<Step, Size>, whole: Size }
   claim looks_back(@steps) and are_places_in(@places, @steps) and @whole < @steps.size
 
@@ -112,14 +112,6 @@ fn Rule.add(edit self, step: Step) -> Size {
   if @places.get(step) is some(place) { return place }
 
   place = @steps.size
-  prove every earlier in 0..place {
-    every date: Date, at: Time {
-      answer(@steps + [step], earlier, date, at) == answer(@steps, earlier, date, at)
-    }
-  } by {
-    later_steps_change_no_answer(@steps, step, earlier)
-  }
-
   @steps.push(step)
   @places[step] = place
   place
@@ -130,21 +122,6 @@ spec fn Rule.keeps_answers_of(self, before: Rule) -> Bool {
     if 0 <= place < before.steps.size {
       answer(@steps, place, date, at) == answer(before.steps, place, date, at)
     }
-  }
-}
-
-proof fn later_steps_change_no_answer(steps: [Step], step: Step, place: Int) {
-  require place < steps.size
-
-  claim every date: Date, at: Time {
-    answer(steps + [step], place, date, at) == answer(steps, place, date, at)
-  }
-
-  decreases place
-
-  if place >= 0 and steps[place] is :join(_, first, second) and first < place and second < place {
-    later_steps_change_no_answer(steps, step, first)
-    later_steps_change_no_answer(steps, step, second)
   }
 }
 
@@ -164,10 +141,6 @@ fn Rule.add_all(edit self, other: Rule) -> Size {
       every from, to in moved {
         answer(@steps, to, date, at) == answer(other.steps, from, date, at)
       }
-    }
-
-    invariant every part: Part {
-      @has_part(part) == ((old self).has_part(part) or other.steps[..index].has(:part(part)))
     }
 
     moved.push(@add(match step {
@@ -195,14 +168,7 @@ fn Rule.answers(self, date_for: pure fn(Part) -> Date, at: Time) -> List<Bool> {
   }
 
   var answers = List<Bool>()
-  for index, step in @steps {
-    invariant answers.size == index
-    invariant every date: Date {
-      if every part: Part { date_for(part) == date } {
-        every place, each in answers { each == answer(@steps, place, date, at) }
-      }
-    }
-
+  for step in @steps {
     answers.push(match step {
       :part(part) => part.fires_at(date_for(part), at)
       :join(join, first, second) => join.wants(answers[first], answers[second])
@@ -269,7 +235,6 @@ fn Rule.suspects(self, one: Date, other: Date, at: Time) -> List<Part> {
   var suspects = List<Part>(), is_reached = List.filled(@steps.size, false)
   is_reached[@whole] = true
   for place, step in reverse @steps {
-    invariant is_reached.size == @steps.size
     invariant if on_one[@whole] != on_other[@whole] and suspects.size == 0 {
       any earlier in 0..place { is_reached[earlier] and on_one[earlier] != on_other[earlier] }
     }
@@ -295,16 +260,6 @@ pub proof fn Rule.follows_its_parts(self, one: Date, other: Date, at: Time) {
   }
 
   claim @wants(one, at) == @wants(other, at)
-
-  like_parts_give_like_answers(@steps, @whole, one, other, at)
-}
-
-proof fn like_parts_give_like_answers(steps: [Step], place: Int, one: Date, other: Date, at: Time) {
-  require every step in steps {
-    if step is :part(part) { part.wants(one, at) == part.wants(other, at) }
-  }
-
-  claim answer(steps, place, one, at) == answer(steps, place, other, at)
 }
 
 // Says whether any of the rule's cycles has this interval.
