@@ -1,4 +1,4 @@
-// A schedule this long once ran out of stack. test/long_chain.sh runs it.
+// A schedule this long once ran out of stack. slow/long_chain.sh runs it.
 
 import cronlines { Time, at, weekdays }
 
