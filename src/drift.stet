@@ -1,26 +1,15 @@
 // Checks that a rule keeps to its timetable in every year, since cron has no field for the year.
 
 import time { Date, Year }
-import ./calendar { CronDate, Time, first_example_year, minutes_per_day, minutes_per_week }
-import ./cycle { Cycle, Span, minute_number, whole_intervals_keep_the_phase }
+import ./calendar { CronDate, Time, first_example_year, minutes_per_week }
+import ./cycle { Cycle, minute_number, whole_intervals_keep_the_phase }
 import ./part { Part }
 import ./refusal { Refusal, YearClash, is_true }
 import ./rule { Rule }
 import ./timetable { Timetable }
+import ./years { YearKind, YearKinds, like_years_have_twins }
 
 const year_count = 10_000
-
-// A rule and cron both treat two years alike if they're of the same length, and start at the same
-// point in the week and in each of the rule's intervals. Most rules see only 14 kinds of year.
-type YearKind { february_days: Int, phases: List<Int> }
-
-fn YearKind.of(year: Year, intervals: [Span]) -> YearKind {
-  start = Date { year, month: 1, day: 1 }.day_number() * minutes_per_day
-  YearKind {
-    february_days: time.days_in_month(year, 2),
-    phases: intervals.map(interval => start.floor_mod(interval)),
-  }
-}
 
 spec fn agrees_on(rule: Rule, wanted: Timetable, date: Date) -> Bool {
   every at: Time { rule.wants(date, at) == wanted.on(CronDate.of(date)).has(at) }
@@ -30,17 +19,6 @@ spec fn agrees_in(rule: Rule, wanted: Timetable, year: Int) -> Bool {
   every date: Date {
     if date.year == year { agrees_on(rule, wanted, date) }
   }
-}
-
-// Says whether two dates are at the same point in an interval.
-spec fn in_phase(a: Date, b: Date, interval: Span) -> Bool {
-  ((time.epoch_day(a) - time.epoch_day(b)) * minutes_per_day).floor_mod(interval) == 0
-}
-
-proof fn dates_in_phase_fire_alike(cycle: Cycle, a: Date, b: Date, at: Time) {
-  require in_phase(a, b, cycle.interval)
-
-  claim cycle.wants(a, at) == cycle.wants(b, at)
 }
 
 proof fn weekly_cycles_keep_to_weekdays(cycle: Cycle, a: Date, b: Date, at: Time) {
@@ -58,52 +36,15 @@ proof fn weekly_cycles_keep_to_weekdays(cycle: Cycle, a: Date, b: Date, at: Time
   }
 }
 
-proof fn like_dates_fire_alike(rule: Rule, a: Date, b: Date, at: Time) {
-  require CronDate.of(a) == CronDate.of(b)
-  require time.month_length(a.year, a.month) == time.month_length(b.year, b.month)
-  require every interval: Span {
-    if rule.has_interval(interval) { in_phase(a, b, interval) }
-  }
-
-  claim rule.wants(a, at) == rule.wants(b, at)
-
-  prove every part: Part {
-    if rule.has_part(part) { part.wants(a, at) == part.wants(b, at) }
-  } by {
-    if part is :cycle(cycle) and rule.has_part(part) { dates_in_phase_fire_alike(cycle, a, b, at) }
-  }
-
-  // No part tells the dates apart, so the whole rule can't.
-  rule.follows_its_parts(a, b, at)
-}
-
-proof fn like_years_are_in_phase(intervals: [Span], a: Date, b: Date, interval: Span) {
-  require intervals.has(interval), a.month == b.month, a.day == b.day
-  require YearKind.of(a.year, intervals) == YearKind.of(b.year, intervals)
-
-  claim in_phase(a, b, interval)
-
-  start_a = time.epoch_day(Date { year: a.year, month: 1, day: 1 })
-  start_b = time.epoch_day(Date { year: b.year, month: 1, day: 1 })
-  prove time.epoch_day(a) - time.epoch_day(b) == start_a - start_b
-  prove (start_a * minutes_per_day).floor_mod(interval)
-    == (start_b * minutes_per_day).floor_mod(interval)
-}
-
 // This is why only one year of each kind has to be checked.
 proof fn like_years_agree(
   rule: Rule,
   wanted: Timetable,
-  intervals: [Span],
+  kinds: YearKinds,
   checked: Year,
   other: Year,
 ) {
-  require intervals.has(minutes_per_week)
-  require every interval: Span {
-    if rule.has_interval(interval) { intervals.has(interval) }
-  }
-
-  require YearKind.of(checked, intervals) == YearKind.of(other, intervals)
+  require kinds.are_for(rule), kinds.kind(checked) == kinds.kind(other)
   require agrees_in(rule, wanted, checked)
 
   claim agrees_in(rule, wanted, other)
@@ -111,19 +52,7 @@ proof fn like_years_agree(
   prove every date: Date {
     if date.year == other { agrees_on(rule, wanted, date) }
   } by {
-    if date.year == other {
-      twin = Date { ..date, year: checked }
-      prove every interval in intervals { in_phase(twin, date, interval) } by {
-        like_years_are_in_phase(intervals, twin, date, interval)
-      }
-
-      // The week is one of the intervals, so cron can't tell the date from its twin either.
-      prove in_phase(twin, date, minutes_per_week)
-      prove CronDate.of(twin) == CronDate.of(date)
-      prove every at: Time { rule.wants(twin, at) == rule.wants(date, at) } by {
-        like_dates_fire_alike(rule, twin, date, at)
-      }
-    }
+    like_years_have_twins(rule, kinds, date, checked)
   }
 }
 
@@ -135,16 +64,13 @@ pub fn check_every_year(rule: Rule, wanted: Timetable) fails Refusal {
     every date: Date, at: Time { rule.wants(date, at) == wanted.on(CronDate.of(date)).has(at) }
   }
 
-  var found = Set<Span>()
-  found.add(minutes_per_week)
-  rule.add_intervals(edit found)
-  intervals = found.keys()
+  kinds = YearKinds.of(rule)
 
   // The years before the examples come last, so that a refusal's dates are usually close together.
   var checked = Set<YearKind>()
   for count in 0..year_count {
     invariant every year: Year {
-      if checked.has(YearKind.of(year, intervals)) { agrees_in(rule, wanted, year) }
+      if checked.has(kinds.kind(year)) { agrees_in(rule, wanted, year) }
     }
 
     invariant every year: Year {
@@ -152,16 +78,14 @@ pub fn check_every_year(rule: Rule, wanted: Timetable) fails Refusal {
     }
 
     year = (first_example_year + count) % year_count
-    kind = YearKind.of(year, intervals)
+    kind = kinds.kind(year)
     if checked.has(kind) { continue }
 
     check_year(rule, wanted, year)
     prove every other: Year {
-      if YearKind.of(other, intervals) == kind { agrees_in(rule, wanted, other) }
+      if kinds.kind(other) == kind { agrees_in(rule, wanted, other) }
     } by {
-      if YearKind.of(other, intervals) == kind {
-        like_years_agree(rule, wanted, intervals, year, other)
-      }
+      if kinds.kind(other) == kind { like_years_agree(rule, wanted, kinds, year, other) }
     }
 
     checked.add(kind)
