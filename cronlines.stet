@@ -13,6 +13,7 @@ import time { Date }
 import ./src/audit
 import ./src/calendar { minutes_per_day, minutes_per_week }
 import ./src/cycle { Cycle, Span, minute_number, same_every_day }
+import ./src/date_set { DateSet }
 import ./src/drift
 import ./src/line
 import ./src/meaning { is_whole_minutes, is_within, minute_of_day, minute_of_week }
@@ -47,6 +48,13 @@ pub InvalidDuration is Shown {
   fn text(self) -> Text {
     "cron counts in whole minutes from one up, so it can't use {@given}"
   }
+}
+
+// A run of dates can't end before it starts.
+pub data ReversedDates { first: Date, last: Date }
+
+pub ReversedDates is Shown {
+  fn text(self) -> Text { "the last date, {@last}, is before the first, {@first}" }
 }
 
 const a_monday = Date { year: 2024, month: 1, day: 1 }
@@ -209,6 +217,24 @@ pub fn yearly(month: Month, day: DayOfMonth) -> Schedule {
   }
 
   months([month]).during(days([day]))
+}
+
+// Every minute of these dates, each in just its own year.
+pub fn dates(listed: [Date]) -> Schedule {
+  claim every date: Date, now: Time { result.wants(date, now) == listed.has(date) }
+
+  Schedule { rule: Rule.of(:dates(Frozen.of(DateSet.of(listed)))) }
+}
+
+// Every minute of a run of dates, including the first and the last.
+pub fn dates_through(first: Date, last: Date) -> Schedule fails ReversedDates {
+  claim succeeds == (first <= last)
+  claim if succeeds {
+    every date: Date, now: Time { result.wants(date, now) == (first <= date <= last) }
+  }
+
+  if last < first { fail ReversedDates { first, last } }
+  Schedule { rule: Rule.of(:run(first, last)) }
 }
 
 // The minutes that are in either schedule. One that's in both still fires only once.

@@ -57,7 +57,7 @@ proof fn a_true_reason_rules_out(lines: [Line], schedule: Schedule, reason: Refu
         or is_wrong_at(lines, schedule, clash.skips_same_day, clash.at)
         or is_wrong_at(lines, schedule, clash.skips_same_weekday, clash.at)
     }
-    :interval_drifts(_, clash) | :depends_on_leap_year(clash) => {
+    :interval_drifts(_, clash) | :depends_on_leap_year(clash) | :no_year_field(clash) => {
       // A line matches both dates or neither.
       prove is_wrong_at(lines, schedule, clash.fires_on, clash.at)
         or is_wrong_at(lines, schedule, clash.skips, clash.at)

@@ -143,6 +143,7 @@ fn explain(rule: Rule, clash: YearClash) -> Refusal {
       :interval_drifts(1m * cycle.interval, clash)
     }
     :days_from_end(_) => :depends_on_leap_year(clash)
+    :dates(_) | :run(_, _) => :no_year_field(clash)
     :daily(_) | :weekdays(_) | :days(_) | :months(_) => panic("this part is the same every year")
   }
 }

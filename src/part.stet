@@ -1,8 +1,9 @@
 // The simplest kinds of schedule, which all the others are made from.
 
-import time { Date }
+import time { Date, Year }
 import ./calendar { CronDate, Time }
 import ./cycle { Cycle }
+import ./date_set { DateSet }
 import ./times { Times }
 import ./values { Values }
 
@@ -13,6 +14,8 @@ pub type Part =
   | days(Values)
   | days_from_end(Values)
   | months(Values)
+  | dates(Frozen<DateSet>)
+  | run(Date, Date)
 
 // What a part means, for claims to use.
 pub spec fn Part.wants(self, date: Date, at: Time) -> Bool {
@@ -23,6 +26,8 @@ pub spec fn Part.wants(self, date: Date, at: Time) -> Bool {
     :days(listed) => listed.has(date.day)
     :days_from_end(listed) => listed.has(time.month_length(date.year, date.month) + 1 - date.day)
     :months(listed) => listed.has(date.month)
+    :dates(listed) => listed.dates.has(date)
+    :run(first, last) => first <= date <= last
   }
 }
 
@@ -36,6 +41,8 @@ pub fn Part.fires_at(self, date: Date, at: Time) -> Bool {
     :days(listed) => listed.has(date.day)
     :days_from_end(listed) => listed.has(day_from_end(date))
     :months(listed) => listed.has(date.month)
+    :dates(listed) => listed.has(date)
+    :run(first, last) => first <= date <= last
   }
 }
 
@@ -50,12 +57,40 @@ pub fn Part.times_on(self, date: Date) -> Times {
     :days(listed) => whole_day_if(listed.has(date.day))
     :days_from_end(listed) => whole_day_if(listed.has(day_from_end(date)))
     :months(listed) => whole_day_if(listed.has(date.month))
+    :dates(listed) => whole_day_if(listed.has(date))
+    :run(first, last) => whole_day_if(first <= date <= last)
   }
 }
 
 // Returns a cycle's interval in minutes, or 0 for a part that follows the calendar.
 pub fn Part.interval(self) -> Int {
   if self is :cycle(cycle) { cycle.interval } else { 0 }
+}
+
+// Says whether the part is made of calendar dates, with their years.
+pub fn Part.is_dated(self) -> Bool { self is :dates(_) | :run(_, _) }
+
+// Says whether one of the dates that the part was made from is in this year.
+pub spec fn Part.names_year(self, year: Int) -> Bool {
+  match self {
+    :dates(listed) => any date in listed.dates { date.year == year }
+    :run(first, last) => year == first.year or year == last.year
+    else => false
+  }
+}
+
+pub fn Part.add_named_years(self, edit years: Set<Year>) {
+  claim every year: Year {
+    years.has(year) == ((old years).has(year) or @names_year(year))
+  }
+
+  match self {
+    :dates(listed) => {
+      for date in listed.dates { years.add(date.year) }
+    }
+    :run(first, last) => years.extend([first.year, last.year])
+    else => {}
+  }
 }
 
 fn day_from_end(date: Date) -> Int { time.days_in_month(date.year, date.month) - date.day + 1 }

@@ -15,6 +15,8 @@ pub type Refusal =
   | interval_drifts(Duration, YearClash)
   // Days are counted back from the end of February.
   | depends_on_leap_year(YearClash)
+  // Calendar dates make one year differ from another.
+  | no_year_field(YearClash)
 
 // The schedule fires on one date, but skips another with the same day of the month, and another
 // with the same weekday. All three are in the same month, though not always in the same year.
@@ -43,6 +45,9 @@ pub spec fn is_true(reason: Refusal, rule: Rule) -> Bool {
       and clash.fires_on.month == 2
       and time.is_leap_year(clash.fires_on.year) != time.is_leap_year(clash.skips.year)
       and any listed: Values { clash.is_caused_by(:days_from_end(listed), rule) }
+    :no_year_field(clash) => clash.is_in(rule) and any part: Part {
+      part is :dates(_) | :run(_, _) and clash.is_caused_by(part, rule)
+    }
   }
 }
 
@@ -67,6 +72,7 @@ pub Refusal is Shown {
       :interval_drifts(interval, clash) => "an interval of {spelled(interval)} doesn't divide a "
         + "week evenly, so it drifts through the calendar: {clash.shown()}"
       :depends_on_leap_year(clash) => "the end of February moves in leap years: {clash.shown()}"
+      :no_year_field(clash) => "cron has no year field: {clash.shown()}"
     }
   }
 }

@@ -3,7 +3,7 @@
 // A rule is a flat list of steps and not a tree, so that no schedule is too deep to walk. It holds
 // each step once, so a schedule that's used many times over is still only walked once.
 
-import time { Date }
+import time { Date, Year }
 import ./calendar { Time }
 import ./cycle { Span }
 import ./part { Part }
@@ -199,9 +199,10 @@ pub fn Rule.times_on(self, date: Date) -> Times {
   times[@whole]
 }
 
-// Finds the part to blame for a difference between two dates.
+// Finds the part to blame for a difference between two dates. A suspect that's made of calendar
+// dates is blamed before any other.
 //
-// A suspect may only share the minutes out, as alternate weeks do between two crews. So the
+// Another suspect may only share the minutes out, as alternate weeks do between two crews. So the
 // suspects are moved from one date to the other, longest interval first, and the one that changes
 // the rule's answer is the cause. Parts with the same interval move together.
 pub fn Rule.cause_of_difference(self, one: Date, other: Date, at: Time) -> Part {
@@ -210,6 +211,8 @@ pub fn Rule.cause_of_difference(self, one: Date, other: Date, at: Time) -> Part 
   claim @has_part(result) and result.wants(one, at) != result.wants(other, at)
 
   var suspects = @suspects(one, other, at)
+  if suspects.first_where(part => part.is_dated()) is some(dated) { return dated }
+
   suspects.sort_by(part => -part.interval())
   before = @fires_at(one, at)
   var low = 0, high = suspects.size - 1
@@ -276,4 +279,20 @@ pub fn Rule.add_intervals(self, edit intervals: Set<Span>) {
   for step in @steps {
     if step is :part(:cycle(cycle)) { intervals.add(cycle.interval) }
   }
+}
+
+// Says whether any of the rule's parts names a date in this year.
+pub spec fn Rule.names_year(self, year: Int) -> Bool {
+  any step in @steps { step is :part(part) and part.names_year(year) }
+}
+
+pub fn Rule.named_years(self) -> List<Year> {
+  claim every year: Year { result.has(year) == @names_year(year) }
+
+  var years = Set<Year>()
+  for step in @steps {
+    if step is :part(part) { part.add_named_years(edit years) }
+  }
+
+  years.keys()
 }

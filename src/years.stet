@@ -7,17 +7,21 @@ import ./cycle { Cycle, Span }
 import ./part { Part }
 import ./rule { Rule }
 
-// Two years are alike if they're of the same length, and start at the same point in the week and in
-// each of the rule's intervals. Most rules see only 14 kinds of year.
-pub type YearKind { february_days: Int, phases: List<Int> }
+// Two years are alike if they're of the same length, start at the same point in the week and in
+// each of the rule's intervals, and are in the same era. Most rules see only 14 kinds in an era.
+pub type YearKind { february_days: Int, phases: List<Int>, era: Int }
 
 // What one rule can tell years apart by.
-pub type YearKinds { intervals: List<Span> }
+pub type YearKinds { intervals: List<Span>, named_years: List<Year> }
 
 pub spec fn YearKinds.are_for(self, rule: Rule) -> Bool {
-  @intervals.has(minutes_per_week) and every interval: Span {
-    if rule.has_interval(interval) { @intervals.has(interval) }
-  }
+  @intervals.has(minutes_per_week)
+    and (every interval: Span {
+      if rule.has_interval(interval) { @intervals.has(interval) }
+    })
+    and every year: Year {
+      if rule.names_year(year) { @named_years.has(year) }
+    }
 }
 
 pub fn YearKinds.of(rule: Rule) -> YearKinds {
@@ -26,7 +30,7 @@ pub fn YearKinds.of(rule: Rule) -> YearKinds {
   var intervals = Set<Span>()
   intervals.add(minutes_per_week)
   rule.add_intervals(edit intervals)
-  YearKinds { intervals: intervals.keys() }
+  YearKinds { intervals: intervals.keys(), named_years: rule.named_years() }
 }
 
 pub fn YearKinds.kind(self, year: Year) -> YearKind {
@@ -34,7 +38,24 @@ pub fn YearKinds.kind(self, year: Year) -> YearKind {
   YearKind {
     february_days: time.days_in_month(year, 2),
     phases: @intervals.map(interval => start.floor_mod(interval)),
+    era: @era(year),
   }
+}
+
+// Returns the first year of an era. A year in which the rule names a date is an era by itself, and
+// so is each stretch of years in which it names none.
+fn YearKinds.era(self, year: Year) -> Int {
+  claim result <= year
+  claim every named in @named_years {
+    if named <= year { min(named + 1, year) <= result }
+  }
+
+  var first = 0
+  for named in @named_years {
+    if named <= year { first = max(first, min(named + 1, year)) }
+  }
+
+  first
 }
 
 // A date has a twin in each year of the same kind, which neither cron nor the rule can tell from
@@ -77,6 +98,10 @@ proof fn like_dates_fire_alike(rule: Rule, a: Date, b: Date, at: Time) {
   require time.month_length(a.year, a.month) == time.month_length(b.year, b.month)
   require every interval: Span {
     if rule.has_interval(interval) { in_phase(a, b, interval) }
+  }
+
+  require a == b or every year: Year {
+    if rule.names_year(year) { year < min(a.year, b.year) or year > max(a.year, b.year) }
   }
 
   claim rule.wants(a, at) == rule.wants(b, at)

@@ -16,6 +16,18 @@ fn Interval.in_minutes(self) -> Int {
   }
 }
 
+// Dates from all of the calendar seldom meet, so some are drawn from a few years.
+type Day = far(Date) | near(Offset)
+type Offset = Int where 0 <= it <= 1500
+
+fn Day.date(self) -> Date {
+  match self {
+    :far(date) => date
+    :near(offset) =>
+      Date.from_day_number(Date { year: 2026, month: 12, day: 1 }.day_number() + offset)
+  }
+}
+
 type Wish =
   | at(List<Time>)
   | every(Interval, Time, Date)
@@ -28,6 +40,8 @@ type Wish =
   | days(List<DayOfMonth>)
   | days_from_end(List<DayOfMonth>)
   | months(List<Month>)
+  | dates(List<Day>)
+  | run(Day, Day)
   | plus(Wish, Wish)
   | during(Wish, Wish)
   | except(Wish, Wish)
@@ -48,6 +62,8 @@ fn Wish.schedule(self) -> Schedule {
     :days(listed) => cronlines.days(listed)
     :days_from_end(listed) => cronlines.days_from_end(listed)
     :months(listed) => cronlines.months(listed)
+    :dates(listed) => cronlines.dates(listed.map(day => day.date()))
+    :run(a, b) => cronlines.dates_through(min(a.date(), b.date()), max(a.date(), b.date()))
     :plus(a, b) => a.schedule().plus(b.schedule())
     :during(a, b) => a.schedule().during(b.schedule())
     :except(a, b) => a.schedule().except(b.schedule())
@@ -84,6 +100,8 @@ fn Wish.wants(self, date: Date, now: Time) -> Bool {
     :days_from_end(listed) => listed.has(time.days_between(date, date.year_month().last_day()) + 1)
     :months(listed) =>
       listed.any(month => month.name == time.month_names[date.month - 1].lower_ascii())
+    :dates(listed) => listed.any(day => day.date() == date)
+    :run(a, b) => time.days_between(a.date(), date) * time.days_between(b.date(), date) <= 0
     :plus(a, b) => a.wants(date, now) or b.wants(date, now)
     :during(a, b) => a.wants(date, now) and b.wants(date, now)
     :except(a, b) => a.wants(date, now) and not b.wants(date, now)
@@ -174,6 +192,10 @@ fn expect_true_reason(wish: Wish, refusal: Refusal) {
       expect time.days_in_month(clash.fires_on.year, 2) != time.days_in_month(clash.skips.year, 2)
       expect clash.skips.month == 2
       expect wish.causes(clash).any(cause => cause is :days_from_end(_))
+      expect_year_clash(wish, clash, "{refusal}")
+    }
+    :no_year_field(clash) => {
+      expect wish.causes(clash).any(cause => cause is :dates(_) | :run(_, _))
       expect_year_clash(wish, clash, "{refusal}")
     }
   }
