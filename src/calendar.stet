@@ -4,6 +4,7 @@ import time { Date }
 
 pub const minutes_per_day = 24 * 60
 pub const minutes_per_week = 7 * minutes_per_day
+pub const year_count = 10_000
 
 pub type Hour = Int where 0 <= it <= 23
 pub type Minute = Int where 0 <= it <= 59
@@ -112,4 +113,17 @@ pub fn CronDate.example(self) -> Date {
   }
 
   panic("each date falls on each weekday within 28 years")
+}
+
+// Returns all the dates that look like this to cron, with those before the examples last.
+pub fn CronDate.real_dates(self) -> List<Date> {
+  claim every date in result { CronDate.of(date) == self }
+
+  var dates = List<Date>()
+  for count in 0..year_count {
+    year = (first_example_year + count) % year_count
+    if Date.of(year, @month, @day) is some(date) and CronDate.of(date) == self { dates.push(date) }
+  }
+
+  dates
 }

@@ -1,15 +1,13 @@
 // Checks that a rule keeps to its timetable in every year, since cron has no field for the year.
 
 import time { Date, Year }
-import ./calendar { CronDate, Time, first_example_year, minutes_per_week }
+import ./calendar { CronDate, Time, first_example_year, minutes_per_week, year_count }
 import ./cycle { Cycle, minute_number, whole_intervals_keep_the_phase }
 import ./part { Part }
 import ./refusal { Refusal, YearClash, is_true }
 import ./rule { Rule }
 import ./timetable { Timetable }
 import ./years { YearKind, YearKinds, like_years_have_twins }
-
-const year_count = 10_000
 
 spec fn agrees_on(rule: Rule, wanted: Timetable, date: Date) -> Bool {
   every at: Time { rule.wants(date, at) == wanted.on(CronDate.of(date)).has(at) }
@@ -131,8 +129,32 @@ fn check_date(rule: Rule, wanted: Timetable, date: Date) fails Refusal {
   }
 }
 
-// Blames the part of the rule that makes the clash's two dates differ.
+// Calendar dates may only happen to fall on a clash that the rest of the rule would have anyway. So
+// before they're blamed, this looks for another cause among the dates that look the same to cron.
 fn explain(rule: Rule, clash: YearClash) -> Refusal {
+  proved require clash.is_in(rule)
+
+  claim is_true(result, rule)
+
+  reason = blame(rule, clash)
+  if reason is not :no_year_field(_) { return reason }
+
+  at = clash.at
+  alike = CronDate.of(clash.fires_on).real_dates()
+  for index in 1..alike.size {
+    for (fires_on, skips) in [(alike[index - 1], alike[index]), (alike[index], alike[index - 1])] {
+      if not rule.fires_at(fires_on, at) or rule.fires_at(skips, at) { continue }
+
+      other = blame(rule, YearClash { at, fires_on, skips })
+      if other is not :no_year_field(_) { return other }
+    }
+  }
+
+  reason
+}
+
+// Blames the part of the rule that makes the clash's two dates differ.
+fn blame(rule: Rule, clash: YearClash) -> Refusal {
   proved require clash.is_in(rule)
 
   claim is_true(result, rule)
