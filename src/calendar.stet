@@ -1,6 +1,6 @@
 // Times and dates as cron sees them: by the clock on the wall, with no time zone.
 
-import time { Date }
+import time { Date, Year }
 
 pub const minutes_per_day = 24 * 60
 pub const minutes_per_week = 7 * minutes_per_day
@@ -63,6 +63,19 @@ pub Time is Shown {
 
 // Returns the most days that a month ever has.
 pub fn longest(month: MonthNumber) -> DayOfMonth { time.days_in_month(2024, month) }
+
+// Returns a year's dates in order.
+pub fn dates_in(year: Year) -> List<Date> {
+  claim every date: Date { result.has(date) == (date.year == year) }
+  claim result.is_sorted()
+
+  var dates = List<Date>()
+  for month in 1..13 {
+    for day in 1..time.days_in_month(year, month) + 1 { dates.push(Date { year, month, day }) }
+  }
+
+  dates
+}
 
 // All that a cron line can know of a date. Each of these comes round, even Sunday, February 29.
 pub data CronDate { month: MonthNumber, day: DayOfMonth, weekday: WeekdayNumber }

@@ -83,6 +83,13 @@ pub fn Times.difference(self, other: Times) -> Times {
   times
 }
 
+// Returns the times that are in just one of the two sets.
+pub fn Times.unshared(self, other: Times) -> Times {
+  claim every at: Time { result.has(at) == (@has(at) != other.has(at)) }
+
+  @difference(other).union(other.difference(self))
+}
+
 // Returns the earliest time in the set.
 pub fn Times.first(self) -> Time? {
   claim if result is some(at) { @has(at) }
