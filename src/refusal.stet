@@ -28,13 +28,7 @@ pub data YearClash { at: Time, fires_on: Date, skips: Date }
 // Says whether the reason's dates show what it says that they do, and it names their cause.
 pub spec fn is_true(reason: Refusal, rule: Rule) -> Bool {
   match reason {
-    :needs_both_day_fields(DayClash { at, fires_on, skips_same_day, skips_same_weekday }) =>
-      rule.wants(fires_on, at)
-        and not rule.wants(skips_same_day, at)
-        and not rule.wants(skips_same_weekday, at)
-        and skips_same_day.month == fires_on.month == skips_same_weekday.month
-        and skips_same_day.day == fires_on.day
-        and time.weekday_of(skips_same_weekday) == time.weekday_of(fires_on)
+    :needs_both_day_fields(clash) => clash.is_in(rule)
     :interval_drifts(interval, clash) => clash.is_in(rule)
       and is_whole_minutes(interval)
       and minutes_per_week % (interval / 1m) != 0
@@ -49,6 +43,15 @@ pub spec fn is_true(reason: Refusal, rule: Rule) -> Bool {
       part is :dates(_) | :run(_, _) and clash.is_caused_by(part, rule)
     }
   }
+}
+
+internal spec fn DayClash.is_in(self, rule: Rule) -> Bool {
+  rule.wants(@fires_on, @at)
+    and not rule.wants(@skips_same_day, @at)
+    and not rule.wants(@skips_same_weekday, @at)
+    and @skips_same_day.month == @fires_on.month == @skips_same_weekday.month
+    and @skips_same_day.day == @fires_on.day
+    and time.weekday_of(@skips_same_weekday) == time.weekday_of(@fires_on)
 }
 
 internal spec fn YearClash.is_in(self, rule: Rule) -> Bool {
