@@ -15,9 +15,12 @@ import ./src/calendar { minutes_per_day, minutes_per_week }
 import ./src/cycle { Cycle, Span, minute_number, same_every_day }
 import ./src/date_set { DateSet }
 import ./src/drift
+import ./src/fit
 import ./src/line
 import ./src/meaning { is_whole_minutes, is_within, minute_of_day, minute_of_week }
 import ./src/merge
+import ./src/period { Period }
+import ./src/period_lines
 import ./src/product
 import ./src/refusal
 import ./src/split
@@ -38,6 +41,8 @@ pub type Line = line.Line
 pub type Refusal = refusal.Refusal
 pub type DayClash = refusal.DayClash
 pub type YearClash = refusal.YearClash
+pub type PeriodLines = period_lines.PeriodLines
+pub type PeriodRefusal = period.PeriodRefusal
 
 pub type Schedule { rule: Rule }
 
@@ -50,7 +55,7 @@ pub InvalidDuration is Shown {
   }
 }
 
-// A run of dates can't end before it starts.
+// A run of dates or a period can't end before it starts.
 pub data ReversedDates { first: Date, last: Date }
 
 pub ReversedDates is Shown {
@@ -305,6 +310,22 @@ pub fn Schedule.cron_lines(self) -> List<Line> fails Refusal {
   lines = product.lines_of(merge.fewest(split.into_products(wanted)))
   if not audit.is_exact(lines, wanted) { panic("the lines don't match the schedule") }
   lines
+}
+
+// Returns cron lines that are exact from the first date through the last, and never fire twice in
+// one minute. A period is only refused if no lines could do, so a year or less always gets some.
+//
+// If `cron_lines` gives lines, these are the same. Otherwise they only fire at a time of day in a
+// month if the schedule does so within the period.
+pub fn Schedule.cron_lines_for(self, first: Date, last: Date) -> PeriodLines
+    fails ReversedDates | PeriodRefusal {
+  if last < first { fail ReversedDates { first, last } }
+
+  lines = @cron_lines() catch _ {
+    product.lines_of(merge.fewest(fit.products(Period { first, last }.samples(@rule))))
+  }
+
+  PeriodLines { first, last, lines }
 }
 
 fn span_of(given: Duration) -> Span fails InvalidDuration {

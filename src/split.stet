@@ -37,6 +37,25 @@ pub fn into_products(wanted: Timetable) -> List<Product> fails Refusal {
   products
 }
 
+// Splits one month, given the days on which each time is wanted.
+pub fn month_into_products(month: MonthNumber, days_at: pure fn(Time) -> Days) -> List<Product> {
+  claim every product in result { product.is_tidy() }
+  claim every date: CronDate, at: Time {
+    holders(result, date, at) == Int(date.month == month and days_at(at).has(date))
+  }
+
+  var by_day = [Times {}; 32], by_weekday = [Times {}; 7]
+  for day in 1..32 {
+    by_day[day] = Times.matching(at => days_at(at).of_month.has(day))
+  }
+
+  for weekday in 0..7 {
+    by_weekday[weekday] = Times.matching(at => days_at(at).of_week.has(weekday))
+  }
+
+  MonthPlan { month, by_day, by_weekday }.products()
+}
+
 // Say whether a time is wanted on all of a month's dates with one day of the month, or one weekday.
 spec fn is_wanted_by_day(wanted: Timetable, month: Int, day: Int, at: Time) -> Bool {
   every date: CronDate {

@@ -1,0 +1,56 @@
+// What a period asks of the day fields at one time of day, and which days meet that.
+//
+// A short period has only some of the ways in which a day of the month can fall on a weekday. The
+// lines may do as they like on the others, so there's often a choice of days.
+
+import ./calendar { CronDate }
+import ./product { Days }
+import ./values { Values }
+
+// `runs` has, for each weekday, the days of the month on which there has to be a run. A day or a
+// weekday is `barred` if listing it would bring in a date that's skipped.
+pub data Needs { runs: [Values; 7] = [Values {}; 7], barred: Days = Days {} }
+
+pub spec fn Needs.has_run(self, date: CronDate) -> Bool { @runs[date.weekday].has(date.day) }
+
+pub spec fn Needs.bars(self, date: CronDate) -> Bool {
+  @barred.of_month.has(date.day) and @barred.of_week.has(date.weekday)
+}
+
+pub fn Needs.add(edit self, date: CronDate, is_run: Bool) {
+  day = Values.only(date.day)
+  if is_run {
+    @runs[date.weekday] = @runs[date.weekday].union(day)
+  } else {
+    @barred = @barred.union(Days { of_month: day, of_week: Values.only(date.weekday) })
+  }
+}
+
+// Returns days that have every run, and list nothing that's barred unless that can't be helped. It
+// uses one day field if it can, and then the one with fewer values.
+pub fn Needs.days(self) -> Days {
+  by_day = @days_without(Values.range(0, 6))
+  by_weekday = @days_without(@barred.of_week)
+  is_shorter =
+    by_weekday.of_month.is_empty() and by_weekday.of_week.count() < by_day.of_month.count()
+  if @allows(by_day) and not is_shorter { by_day } else { by_weekday }
+}
+
+// Reaches the runs on these weekdays by their days of the month, and the rest by their weekdays.
+fn Needs.days_without(self, weekdays: Values) -> Days {
+  var days = Days {}
+  for weekday in 0..7 {
+    if weekdays.has(weekday) {
+      days.of_month = days.of_month.union(@runs[weekday])
+    } else if not @runs[weekday].is_empty() {
+      days.of_week = days.of_week.union(Values.only(weekday))
+    }
+  }
+
+  days
+}
+
+fn Needs.allows(self, days: Days) -> Bool {
+  days.of_month.intersection(@barred.of_month).is_empty()
+    and days.of_week.intersection(@barred.of_week).is_empty()
+}

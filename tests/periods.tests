@@ -1,0 +1,109 @@
+// The lines that schedules get for a period, and how long they stay right.
+
+import cronlines {
+  PeriodLines, PeriodRefusal, ReversedDates, Schedule, Time, at, dates, dates_through, days,
+  days_from_end, every, every_other_week, weekdays, workdays,
+}
+import ./helpers { date }
+
+fn lines_for(schedule: Schedule, first: Str, last: Str) -> PeriodLines {
+  schedule.cron_lines_for(date(first), date(last))
+}
+
+fn texts(answer: PeriodLines) -> List<Text> { answer.lines.map(line => "{line}") }
+
+// Lists each time that a line runs in the period.
+fn runs(answer: PeriodLines) -> List<Text> {
+  var found = List<Text>()
+  for day in answer.first.through(answer.last) {
+    for minute in 0..1440 {
+      now = Time(minute / 60, minute % 60)
+      for line in answer.lines {
+        if line.fires_at(day, now) { found.push("{day} {now}") }
+      }
+    }
+  }
+
+  found
+}
+
+fn latest_last(schedule: Schedule, first: Str, last: Str) -> Text {
+  answer = lines_for(schedule, first, last) catch PeriodRefusal(refusal) {
+    return "{refusal.latest_last}"
+  }
+
+  panic("it wasn't refused, and gave {answer.lines}")
+}
+
+fn payroll() -> Schedule {
+  at([Time(6)]).during(weekdays([:friday])).during(every_other_week(date("2027-01-04")))
+}
+
+fn workdays_except(holidays: [Str]) -> Schedule {
+  at([Time(9)]).during(weekdays(workdays)).except(dates(holidays.map(text => date(text))))
+}
+
+test "payroll every other Friday gets lines for a little over a year" {
+  answer = lines_for(payroll(), "2027-01-01", "2027-12-31")
+  paid = runs(answer)
+  expect paid.size == 26 and paid[0] == "2027-01-08 06:00" and paid[25] == "2027-12-24 06:00"
+  expect latest_last(payroll(), "2027-01-01", "2028-12-31") == "2028-01-06"
+  expect latest_last(payroll(), "2027-01-01", "2028-01-07") == "2028-01-06"
+  expect runs(lines_for(payroll(), "2027-01-01", "2028-01-06")) == paid
+}
+
+test "workdays apart from holidays get a few lines for a year" {
+  schedule = workdays_except(["2027-01-01", "2027-03-26", "2027-12-24"])
+  answer = lines_for(schedule, "2027-01-01", "2027-12-31")
+  expect answer.lines.size <= 4 and runs(answer).size == 258
+}
+
+test "the last day of the month gets lines until a leap year" {
+  schedule = at([Time(23)]).during(days_from_end([1]))
+  answer = lines_for(schedule, "2025-01-01", "2027-12-31")
+  expect texts(answer) == ["0 23 31 * *", "0 23 28 2 *", "0 23 30 4,6,9,11 *"]
+  expect runs(answer).size == 36
+  expect latest_last(schedule, "2025-01-01", "2028-12-31") == "2028-02-27"
+}
+
+test "a single date gets one line, or none for a period that it isn't in" {
+  schedule = at([Time(9)]).during(dates([date("2027-03-15")]))
+  year = lines_for(schedule, "2027-01-01", "2027-12-31")
+  expect texts(year) == ["0 9 15 3 *"]
+
+  april = lines_for(schedule, "2027-04-01", "2027-04-30")
+  expect april.lines.is_empty()
+}
+
+test "a change freeze can span New Year" {
+  schedule = at([Time(2)]).except(dates_through(date("2027-12-20"), date("2028-01-03")))
+  answer = lines_for(schedule, "2027-07-01", "2028-06-30")
+  expect texts(answer) == ["0 2 4-31 1 *", "0 2 * 2-11 *", "0 2 1-19 12 *"]
+  expect runs(answer).size == 351 and runs(answer).has("2028-02-29 02:00")
+}
+
+test "a schedule that has lines for all time gets those, even for a period with no runs" {
+  answer = lines_for(workdays_except(["2027-12-25"]), "2027-12-25", "2027-12-25")
+  expect texts(answer) == ["0 9 * * 1-5"]
+}
+
+test "an interval that drifts gets lines for a year" {
+  fired = runs(lines_for(every(5h), "2027-01-01", "2027-12-31"))
+  expect fired.size == 1752 and fired[0] == "2027-01-01 01:00"
+}
+
+test "a period can't end before it starts" {
+  expect lines_for(every(each(90m, 5h)), "2027-03-02", "2027-03-01") fails ReversedDates { .. }
+}
+
+test "where either day field would do, the shorter is used, and a date wins a tie" {
+  schedule = workdays_except(["2026-12-25"])
+  expect texts(lines_for(schedule, "2027-03-01", "2027-03-31")) == ["0 9 * 3 1-5"]
+  expect texts(lines_for(schedule, "2027-03-15", "2027-03-15")) == ["0 9 15 3 *"]
+}
+
+test "a long period can need both day fields" {
+  schedule =
+    at([Time(9)]).during(weekdays([:monday]).plus(days([1]))).except(dates([date("2026-01-01")]))
+  expect texts(lines_for(schedule, "2026-01-02", "9999-12-31")) == ["0 9 1 * 1"]
+}
