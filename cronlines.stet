@@ -20,7 +20,7 @@ import ./src/line
 import ./src/meaning { is_whole_minutes, is_within, minute_of_day, minute_of_week }
 import ./src/merge
 import ./src/period { Period }
-import ./src/period_lines
+import ./src/period_lines { nearest_wrong_minute }
 import ./src/product
 import ./src/refusal
 import ./src/split
@@ -42,6 +42,8 @@ pub type Refusal = refusal.Refusal
 pub type DayClash = refusal.DayClash
 pub type YearClash = refusal.YearClash
 pub type PeriodLines = period_lines.PeriodLines
+pub type WrongMinute = period_lines.WrongMinute
+pub type Mistake = period_lines.Mistake
 pub type PeriodRefusal = period.PeriodRefusal
 
 pub type Schedule { rule: Rule }
@@ -321,11 +323,16 @@ pub fn Schedule.cron_lines_for(self, first: Date, last: Date) -> PeriodLines
     fails ReversedDates | PeriodRefusal {
   if last < first { fail ReversedDates { first, last } }
 
-  lines = @cron_lines() catch _ {
-    product.lines_of(merge.fewest(fit.products(Period { first, last }.samples(@rule))))
-  }
+  lines = @cron_lines() catch _ { return fitted_lines(@rule, first, last) }
+  PeriodLines { first, last, lines, wrong_before: none, wrong_after: none }
+}
 
-  PeriodLines { first, last, lines }
+fn fitted_lines(rule: Rule, first: Date, last: Date) -> PeriodLines fails PeriodRefusal {
+  samples = Period { first, last }.samples(rule)
+  lines = product.lines_of(merge.fewest(fit.products(samples)))
+  wrong_before = nearest_wrong_minute(rule, lines, :before, first)
+  wrong_after = nearest_wrong_minute(rule, lines, :after, last)
+  PeriodLines { first, last, lines, wrong_before, wrong_after }
 }
 
 fn span_of(given: Duration) -> Span fails InvalidDuration {

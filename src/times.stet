@@ -105,3 +105,21 @@ pub fn Times.first(self) -> Time? {
 
   none
 }
+
+// Returns the latest time in the set.
+pub fn Times.last(self) -> Time? {
+  claim if result is some(at) { @has(at) }
+  claim every at: Time {
+    if @has(at) {
+      result is some(last) and last.since_midnight() >= at.since_midnight()
+    }
+  }
+
+  for hour in reverse 0..24 {
+    for minute in reverse 0..60 {
+      if @has(Time(hour, minute)) { return Time(hour, minute) }
+    }
+  }
+
+  none
+}

@@ -1,8 +1,8 @@
 // The lines that schedules get for a period, and how long they stay right.
 
 import cronlines {
-  PeriodLines, PeriodRefusal, ReversedDates, Schedule, Time, at, dates, dates_through, days,
-  days_from_end, every, every_other_week, weekdays, workdays,
+  PeriodLines, PeriodRefusal, ReversedDates, Schedule, Time, WrongMinute, at, between, dates,
+  dates_through, days, days_from_end, every, every_other_week, weekdays, workdays,
 }
 import ./helpers { date }
 
@@ -27,6 +27,14 @@ fn runs(answer: PeriodLines) -> List<Text> {
   found
 }
 
+fn missed(day: Str, now: Time) -> WrongMinute {
+  WrongMinute { date: date(day), at: now, mistake: :missed_run }
+}
+
+fn extra(day: Str, now: Time) -> WrongMinute {
+  WrongMinute { date: date(day), at: now, mistake: :extra_run }
+}
+
 fn latest_last(schedule: Schedule, first: Str, last: Str) -> Text {
   answer = lines_for(schedule, first, last) catch PeriodRefusal(refusal) {
     return "{refusal.latest_last}"
@@ -47,6 +55,8 @@ test "payroll every other Friday gets lines for a little over a year" {
   answer = lines_for(payroll(), "2027-01-01", "2027-12-31")
   paid = runs(answer)
   expect paid.size == 26 and paid[0] == "2027-01-08 06:00" and paid[25] == "2027-12-24 06:00"
+  expect answer.wrong_before == missed("2026-12-25", Time(6))
+  expect answer.wrong_after == missed("2028-01-07", Time(6))
   expect latest_last(payroll(), "2027-01-01", "2028-12-31") == "2028-01-06"
   expect latest_last(payroll(), "2027-01-01", "2028-01-07") == "2028-01-06"
   expect runs(lines_for(payroll(), "2027-01-01", "2028-01-06")) == paid
@@ -63,6 +73,7 @@ test "the last day of the month gets lines until a leap year" {
   answer = lines_for(schedule, "2025-01-01", "2027-12-31")
   expect texts(answer) == ["0 23 31 * *", "0 23 28 2 *", "0 23 30 4,6,9,11 *"]
   expect runs(answer).size == 36
+  expect answer.wrong_after == extra("2028-02-28", Time(23))
   expect latest_last(schedule, "2025-01-01", "2028-12-31") == "2028-02-27"
 }
 
@@ -70,9 +81,18 @@ test "a single date gets one line, or none for a period that it isn't in" {
   schedule = at([Time(9)]).during(dates([date("2027-03-15")]))
   year = lines_for(schedule, "2027-01-01", "2027-12-31")
   expect texts(year) == ["0 9 15 3 *"]
+  expect year.wrong_before == extra("2026-03-15", Time(9))
+  expect year.wrong_after == extra("2028-03-15", Time(9))
+  expect year.comment()
+    == "Before 2027-01-01 these lines last go wrong with an extra run at 2026-03-15 09:00, and "
+      + "after 2027-12-31 they first go wrong with an extra run at 2028-03-15 09:00."
 
   april = lines_for(schedule, "2027-04-01", "2027-04-30")
   expect april.lines.is_empty()
+  expect april.wrong_before == missed("2027-03-15", Time(9)) and april.wrong_after is none
+  expect april.comment()
+    == "Before 2027-04-01 these lines last go wrong with a missed run at 2027-03-15 09:00, and "
+      + "after 2027-04-30 they never go wrong."
 }
 
 test "a change freeze can span New Year" {
@@ -80,11 +100,14 @@ test "a change freeze can span New Year" {
   answer = lines_for(schedule, "2027-07-01", "2028-06-30")
   expect texts(answer) == ["0 2 4-31 1 *", "0 2 * 2-11 *", "0 2 1-19 12 *"]
   expect runs(answer).size == 351 and runs(answer).has("2028-02-29 02:00")
+  expect answer.wrong_before == missed("2027-01-03", Time(2))
+  expect answer.wrong_after == missed("2028-12-20", Time(2))
 }
 
 test "a schedule that has lines for all time gets those, even for a period with no runs" {
   answer = lines_for(workdays_except(["2027-12-25"]), "2027-12-25", "2027-12-25")
   expect texts(answer) == ["0 9 * * 1-5"]
+  expect answer.wrong_before is none and answer.wrong_after is none
 }
 
 test "an interval that drifts gets lines for a year" {
@@ -106,4 +129,23 @@ test "a long period can need both day fields" {
   schedule =
     at([Time(9)]).during(weekdays([:monday]).plus(days([1]))).except(dates([date("2026-01-01")]))
   expect texts(lines_for(schedule, "2026-01-02", "9999-12-31")) == ["0 9 1 * 1"]
+}
+
+test "on a day with several wrong minutes, the one nearest the period is given" {
+  odd_days = dates([date("2026-12-31"), date("2028-01-01")])
+  schedule =
+    between(Time(0), Time(9)).except(odd_days).plus(between(Time(8), Time(0)).during(odd_days))
+  answer = lines_for(schedule, "2027-01-01", "2027-12-31")
+  expect answer.wrong_before == missed("2026-12-31", Time(23, 59))
+  expect answer.wrong_after == extra("2028-01-01", Time(0))
+}
+
+test "a wrong minute is found at either end of the calendar" {
+  schedule = every(1m).except(dates([date("0000-01-01"), date("9999-12-31")]))
+  answer = lines_for(schedule, "2027-01-01", "2027-12-31")
+  expect answer.wrong_before == extra("0000-01-01", Time(23, 59))
+  expect answer.wrong_after == extra("9999-12-31", Time(0))
+  expect lines_for(schedule, "0000-01-01", "0000-12-31").wrong_before is none
+  expect lines_for(schedule, "9999-01-01", "9999-12-31").wrong_after is none
+  expect latest_last(schedule, "0000-01-02", "9999-12-31") == "9999-12-30"
 }
