@@ -1,7 +1,7 @@
 // Fits products to the samples of a period.
 
 import arrays
-import ./calendar { CronDate, Time, minutes_per_day }
+import ./calendar { CronDate, MonthNumber, Time, minutes_per_day }
 import ./needs { Needs }
 import ./period { are_reachable }
 import ./product { Days, Product, holders }
@@ -24,9 +24,41 @@ pub fn products(samples: TimesByDate) -> List<Product> {
   found
 }
 
-// Chooses the days of each month on which to fire at this time.
+// Chooses the days of each month on which to fire at this time. Months that get the same days can
+// share a line, so their needs are pooled wherever they can all be met.
 fn days_by_month(samples: TimesByDate, at: Time) -> [Days; 13] {
-  arrays.map(needs_by_month(samples, at), needs => needs.days())
+  var by_month = needs_by_month(samples, at)
+
+  // Two day fields can join months by coincidence, which would keep them out of a larger pool.
+  for allows_both_fields in [false, true] {
+    for month in 2..13 {
+      for earlier in 1..month { pool(edit by_month, earlier, month, allows_both_fields) }
+    }
+  }
+
+  arrays.map(by_month, needs => needs.days())
+}
+
+// Gives two months, and those already pooled with them, the same needs, if some days can meet
+// those.
+fn pool(
+  edit by_month: [Needs; 13],
+  one: MonthNumber,
+  other: MonthNumber,
+  allows_both_fields: Bool,
+) {
+  a = by_month[one]
+  b = by_month[other]
+
+  // A month with no runs gets no days, however harmless they'd be within the period.
+  if a == b or not a.has_runs() or not b.has_runs() { return }
+
+  pooled = a.union(b)
+  days = pooled.days()
+  uses_both_fields = not days.of_month.is_empty() and not days.of_week.is_empty()
+  if not pooled.allows(days) or (uses_both_fields and not allows_both_fields) { return }
+
+  by_month = arrays.map(by_month, needs => if needs == a or needs == b { pooled } else { needs })
 }
 
 fn needs_by_month(samples: TimesByDate, at: Time) -> [Needs; 13] {

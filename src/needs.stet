@@ -26,6 +26,16 @@ pub fn Needs.add(edit self, date: CronDate, is_run: Bool) {
   }
 }
 
+pub fn Needs.has_runs(self) -> Bool { @runs != [Values {}; 7] }
+
+// Returns what the days have to do to suit two months at once.
+pub fn Needs.union(self, other: Needs) -> Needs {
+  var runs = @runs
+  for weekday in 0..7 { runs[weekday] = @runs[weekday].union(other.runs[weekday]) }
+
+  Needs { runs, barred: @barred.union(other.barred) }
+}
+
 // Returns days that have every run, and list nothing that's barred unless that can't be helped. It
 // uses one day field if it can, and then the one with fewer values.
 pub fn Needs.days(self) -> Days {
@@ -50,7 +60,7 @@ fn Needs.days_without(self, weekdays: Values) -> Days {
   days
 }
 
-fn Needs.allows(self, days: Days) -> Bool {
+pub fn Needs.allows(self, days: Days) -> Bool {
   days.of_month.intersection(@barred.of_month).is_empty()
     and days.of_week.intersection(@barred.of_week).is_empty()
 }

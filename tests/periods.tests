@@ -149,3 +149,19 @@ test "a wrong minute is found at either end of the calendar" {
   expect lines_for(schedule, "9999-01-01", "9999-12-31").wrong_after is none
   expect latest_last(schedule, "0000-01-02", "9999-12-31") == "9999-12-30"
 }
+
+test "months that the period only just reaches share the others' line" {
+  answer = lines_for(workdays_except(["2026-12-25"]), "2027-03-31", "2027-06-01")
+  expect texts(answer) == ["0 9 * 3-6 1-5"]
+}
+
+test "a month with no runs is left out, even where the line would do no harm in the period" {
+  // The period starts on a Saturday and ends on a Sunday.
+  answer = lines_for(workdays_except(["2026-12-25"]), "2027-02-27", "2027-05-02")
+  expect texts(answer) == ["0 9 * 3,4 1-5"]
+}
+
+test "both day fields are used where that saves lines" {
+  wanted = weekdays([:monday]).plus(days([1])).except(dates([date("2026-01-01")]))
+  expect texts(lines_for(at([Time(9)]).during(wanted), "2027-01-01", "2027-12-31")) == ["0 9 1 * 1"]
+}

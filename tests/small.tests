@@ -1,10 +1,13 @@
 // A schedule should get few lines. src/merge.tests compares small cases with the fewest possible.
 
 import cronlines {
-  DayOfMonth, Hour, Minute, Month, Schedule, Time, Weekday, at, between, days, months, weekdays,
+  DayOfMonth, Hour, Minute, Month, Schedule, Time, Weekday, at, between, dates, days, months,
+  weekdays,
 }
 import random
-import ./helpers { texts }
+import ./helpers { date, texts }
+
+type DayCount = Int where 0 <= it <= 800
 
 // As in a line, a field that lists nothing is `*`.
 test "whatever one line can say gets one line" (
@@ -13,6 +16,8 @@ test "whatever one line can say gets one line" (
   listed_days: List<DayOfMonth>,
   listed_months: List<Month>,
   listed_weekdays: List<Weekday>,
+  offset: DayCount,
+  length: DayCount,
 ) {
   all_day = List.filled_by(1440, minute => Time(minute / 60, minute % 60))
   var schedule = at(
@@ -27,6 +32,14 @@ test "whatever one line can say gets one line" (
   }
 
   expect schedule.cron_lines().size <= 1
+  expect lines_for_period(schedule, offset, length) <= 1
+}
+
+// A date that's long past takes away the lines for all time, so that some have to be fitted.
+fn lines_for_period(schedule: Schedule, offset: DayCount, length: DayCount) -> Int {
+  first = date("2027-01-01").plus_days(offset) else panic("the calendar goes on")
+  last = first.plus_days(length) else panic("the calendar goes on")
+  schedule.plus(dates([date("2020-01-01")])).cron_lines_for(first, last).lines.size
 }
 
 test "lines are regrouped again while that saves any" {
@@ -62,4 +75,16 @@ test "forty rotas get no more lines than they used to" {
   for _ in 0..40 { total += rota(edit rng).cron_lines().size }
 
   expect total <= 1076
+}
+
+// This limit is also what they get today.
+test "twenty rotas get no more lines for a period than they used to" {
+  set_time_limit(120s)
+
+  var rng = random.new(1), total = 0
+  for _ in 0..20 {
+    total += lines_for_period(rota(edit rng), rng.below(365), rng.below(500))
+  }
+
+  expect total <= 573
 }
