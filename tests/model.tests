@@ -1,6 +1,9 @@
 // Compares the package with a plain model of a schedule, and reads its lines with another cron.
 
-import cronlines { DayClash, DayOfMonth, Month, Refusal, Schedule, Time, Weekday, YearClash }
+import cronlines {
+  DayClash, DayOfMonth, Month, PeriodLines, PeriodRefusal, Refusal, Schedule, Time, Weekday,
+  WrongMinute, YearClash,
+}
 import time { Date }
 import zone
 
@@ -328,4 +331,143 @@ test "a rota by weekday or by day of the month is never refused" (
 
 test "a rota by both gets exact lines or a true reason" (shifts: [Shift; 3], start: Date) {
   expect_right_answer(rota(shifts, by_weekday: true, by_day: true), start)
+}
+
+fn run_count(crons: [zone.Cron], date: Date, now: Time) -> Int {
+  utc = zone.Zone.new_utc()
+  crons.count(cron => cron.fires_exactly_at(utc, midnight_for_zone(date) + 1m * minute_of(now)))
+}
+
+fn all_times() -> List<Time> {
+  List.filled_by(1440, minute => Time(minute / 60, minute % 60))
+}
+
+// Walks away from one end of the period, for 800 days or up to the wrong minute on that side.
+fn expect_right_until(
+  wish: Wish,
+  crons: [zone.Cron],
+  tried: [Time],
+  end: Date,
+  step: Int,
+  wrong: WrongMinute?,
+) {
+  for distance in 1..=800 {
+    date = end.plus_days(distance * step) else break
+    if wrong?.date == date { break }
+    for now in tried {
+      expect run_count(crons, date, now) == Int(wish.wants(date, now))
+    }
+  }
+
+  WrongMinute { date, at, mistake } = wrong else return
+  expect time.days_between(end, date).sign() == step
+  expect wish.wants(date, at) == (mistake is :missed_run)
+  expect run_count(crons, date, at) == Int(mistake is :extra_run)
+  for now in all_times() {
+    count = run_count(crons, date, now)
+    is_nearer = (minute_of(at) - minute_of(now)).sign() == step
+    expect if is_nearer { count == Int(wish.wants(date, now)) } else { count <= 1 }
+  }
+}
+
+// Tries each date at the drawn time, the wrong minutes' times and the first times of some lines.
+fn expect_right_for_period(wish: Wish, answer: PeriodLines, drawn: Time) {
+  texts = answer.lines.map(line => "{line}")
+  crons = texts.map(text => zone.parse_cron(text))
+  fields = texts.map(text => hours_and_minutes(text))
+  expect_merged(texts)
+  expect fields.is_sorted()
+
+  var tried: List<Time> = [drawn]
+  tried.extend([answer.wrong_before, answer.wrong_after].filter_map(wrong => wrong?.at))
+  for (hours, minutes) in fields.first_items(2) + fields.last_items(2) {
+    tried.push_unique(Time(hours[0], minutes[0]))
+  }
+
+  period = answer.first.through(answer.last)
+  for date in period {
+    for now in tried {
+      expect run_count(crons, date, now) == Int(wish.wants(date, now))
+    }
+  }
+
+  expect_right_until(wish, crons, tried, answer.first, -1, answer.wrong_before)
+  expect_right_until(wish, crons, tried, answer.last, 1, answer.wrong_after)
+
+  schedule = wish.schedule()
+  for_all_time = schedule.cron_lines() catch _ { return expect_tame(wish, crons, tried, period) }
+  expect answer.lines == for_all_time
+}
+
+// A line that ever fires in a month does so in that month of any leap year.
+fn expect_tame(wish: Wish, crons: [zone.Cron], tried: [Time], period: [Date]) {
+  leap_year = Date { year: 2040, month: 1, day: 1 }.through(Date { year: 2040, month: 12, day: 31 })
+  for now in tried {
+    months = Set.of(period.filter(date => wish.wants(date, now)).map(date => date.month))
+    for date in leap_year {
+      expect run_count(crons, date, now) <= Int(months.has(date.month))
+    }
+  }
+}
+
+// Says whether, in the period's last month, some run has both its day and its weekday skipped.
+fn is_impossible(wish: Wish, first: Date, last: Date) -> Bool {
+  dates = first.through(last).filter(date => date.month == last.month)
+  all_times().any(now => {
+    skipped = dates.filter(date => not wish.wants(date, now))
+    dates.any(
+      date => wish.wants(date, now)
+        and skipped.any(other => other.day == date.day)
+        and skipped.any(other => other.weekday() == date.weekday())
+    )
+  })
+}
+
+// The days after a period's first date, which reach past the 11 years in which most dates recur.
+type Length = days(Offset) | years(YearCount)
+type YearCount = Int where 1 <= it <= 12
+
+fn expect_right_period_answer(wish: Wish, first: Date, length: Length, drawn: Time) {
+  day_count = match length {
+    :days(count) => count
+    :years(count) => count * 365 - 1
+  }
+
+  last = first.plus_days(day_count) else Date { year: 9999, month: 12, day: 31 }
+  schedule = wish.schedule()
+  answer = schedule.cron_lines_for(first, last) catch PeriodRefusal(refusal) {
+    expect refusal.first == first and refusal.latest_last < last
+    too_late = refusal.latest_last.plus_days(1) else panic("the last date is later")
+    expect first.months_until(too_late) >= 12 and is_impossible(wish, first, too_late)
+    return expect_right_for_period(wish, schedule.cron_lines_for(first, refusal.latest_last), drawn)
+  }
+
+  expect answer.first == first and answer.last == last
+  expect_right_for_period(wish, answer, drawn)
+}
+
+test "any period gets exact lines or the latest last date" (
+  wish: Wish,
+  first: Day,
+  length: Length,
+  drawn: Time,
+) {
+  expect_right_period_answer(wish, first.date(), length, drawn)
+}
+
+test "a rota with holidays and a freeze gets exact lines or the latest last date" (
+  shifts: [Shift; 3],
+  holidays: List<Offset>,
+  freeze: Offset,
+  first: Offset,
+  length: Length,
+  drawn: Time,
+) {
+  days_off = Wish.plus(
+    :dates(holidays.map(offset => Day.near(offset))),
+    :run(:near(freeze), :near(min(freeze + 14, 1500))),
+  )
+
+  wish = Wish.except(rota(shifts, by_weekday: true, by_day: true), days_off)
+  expect_right_period_answer(wish, Day.near(first).date(), length, drawn)
 }
