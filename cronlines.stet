@@ -15,12 +15,11 @@ import ./src/calendar { minutes_per_day, minutes_per_week }
 import ./src/cycle { Cycle, Span, minute_number, same_every_day }
 import ./src/date_set { DateSet }
 import ./src/drift
-import ./src/fit
 import ./src/line
 import ./src/meaning { is_whole_minutes, is_within, minute_of_day, minute_of_week }
 import ./src/merge
-import ./src/period { Period }
-import ./src/period_lines { nearest_wrong_minute }
+import ./src/period
+import ./src/period_lines { fitted_lines }
 import ./src/product
 import ./src/refusal
 import ./src/split
@@ -285,6 +284,33 @@ pub spec fn Schedule.has_drifting_interval(self, minutes: Int) -> Bool {
   @rule.has_interval(minutes) and minutes_per_week % minutes != 0
 }
 
+// Says whether the lines never fire twice in a minute, are exact from one wrong minute to the
+// other, which are outside the period, and make the mistakes that those two name.
+pub spec fn Schedule.is_kept_by(self, answer: PeriodLines) -> Bool {
+  period_lines.is_true(answer, @rule)
+}
+
+// Says whether the lines only fire at a time in a month if the schedule does so in their period.
+pub spec fn Schedule.is_tame(self, answer: PeriodLines) -> Bool {
+  period_lines.is_tame(answer, @rule)
+}
+
+// Says whether the period has dates that no lines could all get right.
+pub spec fn Schedule.has_clash(self, first: Date, last: Date) -> Bool {
+  period.Period { first, last }.has_clash(@rule)
+}
+
+pub proof fn Schedule.a_clash_rules_out(self, lines: [Line], first: Date, last: Date) {
+  claim if @has_clash(first, last) {
+    any date: Date, now: Time {
+      first <= date <= last
+        and (any each in lines { each.fires_at(date, now) }) != @wants(date, now)
+    }
+  }
+
+  period_lines.a_clash_rules_out(lines, @rule, period.Period { first, last })
+}
+
 // Says whether the schedule asks for that minute.
 pub fn Schedule.fires_at(self, date: Date, time_of_day: Time) -> Bool {
   claim result == @wants(date, time_of_day)
@@ -321,18 +347,30 @@ pub fn Schedule.cron_lines(self) -> List<Line> fails Refusal {
 // month if the schedule does so within the period.
 pub fn Schedule.cron_lines_for(self, first: Date, last: Date) -> PeriodLines
     fails ReversedDates | PeriodRefusal {
+  claim if succeeds {
+    result.first == first and result.last == last and @is_kept_by(result)
+  }
+
+  claim if succeeds {
+    if @cron_lines() returns lines { result.lines == lines } else { @is_tame(result) }
+  }
+
+  claim (fails ReversedDates(_)) == (last < first)
+  claim (fails PeriodRefusal(_)) == @has_clash(first, last)
+  claim if fails PeriodRefusal(reason) {
+    reason.first == first
+      and first <= reason.latest_last
+      and every other: Date { @has_clash(first, other) == (other > reason.latest_last) }
+  }
+
+  claim never panics
+  claim terminates
+
   if last < first { fail ReversedDates { first, last } }
 
   lines = @cron_lines() catch _ { return fitted_lines(@rule, first, last) }
+  proof @a_clash_rules_out(lines, first, last)
   PeriodLines { first, last, lines, wrong_before: none, wrong_after: none }
-}
-
-fn fitted_lines(rule: Rule, first: Date, last: Date) -> PeriodLines fails PeriodRefusal {
-  samples = Period { first, last }.samples(rule)
-  lines = product.lines_of(merge.fewest(fit.products(samples)))
-  wrong_before = nearest_wrong_minute(rule, lines, :before, first)
-  wrong_after = nearest_wrong_minute(rule, lines, :after, last)
-  PeriodLines { first, last, lines, wrong_before, wrong_after }
 }
 
 fn span_of(given: Duration) -> Span fails InvalidDuration {

@@ -1,7 +1,7 @@
 // This file is only here for its proofs, and the package's users can't import it.
 
 import time { Date }
-import ./cronlines { DayOfMonth, Line, Month, Refusal, Schedule, Time, Weekday }
+import ./cronlines { DayOfMonth, Line, Month, PeriodRefusal, Refusal, Schedule, Time, Weekday }
 import ./src/crontab
 import ./src/cycle { minute_number }
 import ./src/meaning
@@ -65,6 +65,41 @@ proof fn a_true_reason_rules_out(lines: [Line], schedule: Schedule, reason: Refu
   }
 }
 
+// A period is only refused if no lines at all could do: any that you write get one of its minutes
+// wrong.
+pub proof fn no_lines_fit_a_refused_period(
+  schedule: Schedule,
+  first: Date,
+  last: Date,
+  lines: [Line],
+) {
+  claim if schedule.cron_lines_for(first, last) fails PeriodRefusal(_) {
+    any date: Date, now: Time {
+      first <= date <= last and is_wrong_at(lines, schedule, date, now)
+    }
+  }
+
+  schedule.a_clash_rules_out(lines, first, last)
+}
+
+pub proof fn a_refusal_gives_the_latest_last_date(
+  schedule: Schedule,
+  first: Date,
+  last: Date,
+  other: Date,
+) {
+  claim if schedule.cron_lines_for(first, last) fails PeriodRefusal(reason) {
+    (schedule.cron_lines_for(first, other) fails _) == not (first <= other <= reason.latest_last)
+  }
+}
+
+pub proof fn a_year_or_less_gets_lines(schedule: Schedule, first: Date, last: Date) {
+  require first <= last,
+    (last.year, last.month, last.day) < (first.year + 1, first.month, first.day)
+
+  claim not (schedule.cron_lines_for(first, last) fails _)
+}
+
 pub proof fn every_starts_from_midnight_on_a_monday(interval: Duration, date: Date, now: Time) {
   spec start = minute_number(Date { year: 2024, month: 1, day: 1 }, Time { hour: 0, minute: 0 })
   claim if cronlines.every(interval) returns schedule {
@@ -114,6 +149,9 @@ pub proof fn other_schedules_have_no_drifting_interval(
   weekdays: [Weekday],
   days: [DayOfMonth],
   months: [Month],
+  dates: [Date],
+  first: Date,
+  last: Date,
   minutes: Int,
 ) {
   claim not cronlines.at(times).has_drifting_interval(minutes)
@@ -128,6 +166,11 @@ pub proof fn other_schedules_have_no_drifting_interval(
   claim not cronlines.days(days).has_drifting_interval(minutes)
   claim not cronlines.days_from_end(days).has_drifting_interval(minutes)
   claim not cronlines.months(months).has_drifting_interval(minutes)
+  claim not cronlines.dates(dates).has_drifting_interval(minutes)
+  claim if cronlines.dates_through(first, last) returns schedule {
+    not schedule.has_drifting_interval(minutes)
+  }
+
   claim every month: Month, day: DayOfMonth {
     not cronlines.yearly(month, day).has_drifting_interval(minutes)
   }

@@ -64,6 +64,22 @@ pub Time is Shown {
 // Returns the most days that a month ever has.
 pub fn longest(month: MonthNumber) -> DayOfMonth { time.days_in_month(2024, month) }
 
+pub fn day_before(date: Date) -> Date {
+  proved require date > Date { year: 0, month: 1, day: 1 }
+
+  claim every other: Date { (other <= result) == (other < date) }
+  claim never panics
+
+  before = date.plus_days(-1) else panic("only the first date has none before it")
+  prove time.epoch_day(before) == time.epoch_day(date) - 1
+  prove every other: Date { (other <= before) == (other < date) } by {
+    time.epoch_day_is_monotonic(other, date)
+    time.epoch_day_is_monotonic(before, other)
+  }
+
+  before
+}
+
 // Returns a year's dates in order.
 pub fn dates_in(year: Year) -> List<Date> {
   claim every date: Date { result.has(date) == (date.year == year) }
@@ -71,7 +87,14 @@ pub fn dates_in(year: Year) -> List<Date> {
 
   var dates = List<Date>()
   for month in 1..13 {
-    for day in 1..time.days_in_month(year, month) + 1 { dates.push(Date { year, month, day }) }
+    for day in 1..time.days_in_month(year, month) + 1 {
+      invariant dates.is_sorted()
+      invariant every date: Date {
+        dates.has(date) == (date.year == year and (date.month, date.day) < (month, day))
+      }
+
+      dates.push(Date { year, month, day })
+    }
   }
 
   dates

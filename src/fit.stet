@@ -1,23 +1,48 @@
 // Fits products to the samples of a period.
 
+part proofs/fit
+
 import arrays
-import ./calendar { CronDate, MonthNumber, Time, minutes_per_day }
+import ./calendar { CronDate, MonthNumber, Time, WeekdayNumber, minutes_per_day }
+import ./merge { are_apart, are_tidy }
 import ./needs { Needs }
 import ./period { are_reachable }
 import ./product { Days, Product, holders }
 import ./search { TimesByDate }
 import ./split
+import ./values { Value }
+
+pub spec fn has_run_in(samples: TimesByDate, month: Int, at: Time) -> Bool {
+  any date, times in samples { date.month == month and times.has(at) }
+}
 
 // Returns products that share no minute, and have each sample's times. In each month they only have
 // times that one of its samples has.
 pub fn products(samples: TimesByDate) -> List<Product> {
-  by_minute = List.filled_by(
-    minutes_per_day,
-    minute => days_by_month(samples, Time(minute / 60, minute % 60)),
-  )
+  proved require are_reachable(samples)
+
+  claim are_tidy(result) and are_apart(result)
+  claim every date, times in samples {
+    every at: Time { holders(result, date, at) == Int(times.has(at)) }
+  }
+
+  claim every date: CronDate, at: Time {
+    if holders(result, date, at) > 0 { has_run_in(samples, date.month, at) }
+  }
+
+  // With `List.filled_by` here, no lemma could call `cron_lines_for`.
+  var by_minute = List<[Days; 13]>()
+  for minute in 0..minutes_per_day {
+    by_minute.push(days_by_month(samples, Time(minute / 60, minute % 60)))
+  }
 
   var found = List<Product>()
   for month in 1..13 {
+    invariant every date: CronDate, at: Time {
+      holders(found, date, at)
+        == Int(date.month < month and by_minute[at.since_midnight()][date.month].has(date))
+    }
+
     found.append(split.month_into_products(month, at => by_minute[at.since_midnight()][month]))
   }
 
@@ -27,12 +52,22 @@ pub fn products(samples: TimesByDate) -> List<Product> {
 // Chooses the days of each month on which to fire at this time. Months that get the same days can
 // share a line, so their needs are pooled wherever they can all be met.
 fn days_by_month(samples: TimesByDate, at: Time) -> [Days; 13] {
+  proved require are_reachable(samples)
+
+  claim every date, times in samples { result[date.month].has(date) == times.has(at) }
+  claim every month, days in result { days == Days {} or has_run_in(samples, month, at) }
+
   var by_month = needs_by_month(samples, at)
 
   // Two day fields can join months by coincidence, which would keep them out of a larger pool.
+  spec own = by_month
   for allows_both_fields in [false, true] {
     for month in 2..13 {
-      for earlier in 1..month { pool(edit by_month, earlier, month, allows_both_fields) }
+      for earlier in 1..month {
+        invariant can_stand_for(by_month, own)
+
+        pool(edit by_month, earlier, month, allows_both_fields)
+      }
     }
   }
 
@@ -47,6 +82,8 @@ fn pool(
   other: MonthNumber,
   allows_both_fields: Bool,
 ) {
+  claim can_stand_for(by_month, old by_month)
+
   a = by_month[one]
   b = by_month[other]
 
@@ -62,8 +99,22 @@ fn pool(
 }
 
 fn needs_by_month(samples: TimesByDate, at: Time) -> [Needs; 13] {
+  proved require are_reachable(samples)
+
+  claim every date, times in samples {
+    if times.has(at) { result[date.month].has_run(date) } else { result[date.month].bars(date) }
+  }
+
+  claim every month, needs in result {
+    needs.can_be_met() and (has_run_in(samples, month, at) or not needs.has_runs())
+  }
+
   var by_month = [Needs {}; 13]
-  for date, times in samples { by_month[date.month].add(date, is_run: times.has(at)) }
+  for date, times in samples {
+    invariant every month, needs in by_month { comes_from(needs, samples, month, at) }
+
+    by_month[date.month].add(date, is_run: times.has(at))
+  }
 
   by_month
 }

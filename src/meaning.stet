@@ -17,6 +17,10 @@ pub spec fn is_within(now: Int, from: Int, until: Int) -> Bool {
 
 pub spec fn minute_of_day(at: Time) -> Int { at.hour * 60 + at.minute }
 
+pub spec fn is_earlier(date: Date, at: Time, other_date: Date, other_at: Time) -> Bool {
+  date < other_date or (date == other_date and minute_of_day(at) < minute_of_day(other_at))
+}
+
 pub spec fn minute_of_week(weekday: Weekday, at: Time) -> Int {
   days_after_monday(weekday) * 1440 + minute_of_day(at)
 }

@@ -1,10 +1,19 @@
 // The lines for a period, and the nearest minutes outside it at which they're wrong.
 
+part proofs/period_lines
+
 import time { Date }
+import ./audit { firings }
 import ./calendar { CronDate, Time }
+import ./fit
 import ./line { Line }
+import ./meaning { is_earlier }
+import ./merge
+import ./period { Period, PeriodRefusal }
+import ./product
+import ./refusal { DayClash }
 import ./rule { Rule }
-import ./search { Side, TimesByDate, nearest_surprise }
+import ./search { Side, TimesByDate, is_as_expected, nearest_surprise }
 import ./times { Times }
 import ./years { YearKinds }
 
@@ -30,6 +39,55 @@ pub WrongMinute is Shown {
   fn text(self) -> Text { "{@mistake.phrase} at {@date} {@at}" }
 }
 
+pub spec fn run_count(lines: [Line], date: Date, at: Time) -> Int {
+  lines.count(line => line.fires_at(date, at))
+}
+
+// Says whether the answer keeps all its promises about when the lines fire.
+pub spec fn is_true(answer: PeriodLines, rule: Rule) -> Bool {
+  if answer.wrong_before is some(wrong)
+      and not (wrong.date < answer.first and wrong.is_true(rule, answer.lines)) {
+    return false
+  }
+
+  if answer.wrong_after is some(wrong)
+      and not (wrong.date > answer.last and wrong.is_true(rule, answer.lines)) {
+    return false
+  }
+
+  every date: Date, at: Time {
+    run_count(answer.lines, date, at) <= 1
+      and (answer.is_expired(date, at)
+        or run_count(answer.lines, date, at) == Int(rule.wants(date, at)))
+  }
+}
+
+// Says whether a minute is one of the two wrong ones, or beyond it.
+spec fn PeriodLines.is_expired(self, date: Date, at: Time) -> Bool {
+  (@wrong_before is some(before) and not is_earlier(before.date, before.at, date, at))
+    or (@wrong_after is some(after) and not is_earlier(date, at, after.date, after.at))
+}
+
+internal spec fn WrongMinute.is_true(self, rule: Rule, lines: [Line]) -> Bool {
+  match @mistake {
+    :extra_run => run_count(lines, @date, @at) > 0 and not rule.wants(@date, @at)
+    :missed_run => run_count(lines, @date, @at) == 0 and rule.wants(@date, @at)
+  }
+}
+
+// Says whether the lines only fire at a time in a month if the rule does so in their period.
+pub spec fn is_tame(answer: PeriodLines, rule: Rule) -> Bool {
+  every date: Date, at: Time {
+    if run_count(answer.lines, date, at) > 0 {
+      any wanted: Date {
+        answer.first <= wanted <= answer.last
+          and wanted.month == date.month
+          and rule.wants(wanted, at)
+      }
+    }
+  }
+}
+
 // Returns both wrong minutes as one sentence on one line, to go after a `#` in a crontab.
 pub fn PeriodLines.comment(self) -> Text {
   before = @wrong_before.map(wrong => "last go wrong with {wrong}") else "never go wrong"
@@ -37,21 +95,86 @@ pub fn PeriodLines.comment(self) -> Text {
   "Before {@first} these lines {before}, and after {@last} they {after}."
 }
 
+// Returns lines that are made for just this period.
+pub fn fitted_lines(rule: Rule, first: Date, last: Date) -> PeriodLines fails PeriodRefusal {
+  proved require first <= last
+
+  claim if succeeds {
+    result.first == first
+      and result.last == last
+      and is_true(result, rule)
+      and is_tame(result, rule)
+  }
+
+  claim if succeeds { not Period { first, last }.has_clash(rule) }
+  claim if fails refusal {
+    refusal.first == first and refusal.latest_last < last and period.is_true(refusal, rule)
+  }
+
+  samples = Period { first, last }.samples(rule)
+  lines = product.lines_of(merge.fewest(fit.products(samples)))
+  prove every date: Date, at: Time {
+    run_count(lines, date, at) == firings(lines, CronDate.of(date), at)
+  }
+
+  prove every month: Int, at: Time {
+    if fit.has_run_in(samples, month, at) {
+      any wanted: Date {
+        first <= wanted <= last and wanted.month == month and rule.wants(wanted, at)
+      }
+    }
+  }
+
+  wrong_before = nearest_wrong_minute(rule, lines, :before, first)
+  wrong_after = nearest_wrong_minute(rule, lines, :after, last)
+  PeriodLines { first, last, lines, wrong_before, wrong_after }
+}
+
 // Returns the nearest minute on one side of a date at which the lines and the rule disagree.
-pub fn nearest_wrong_minute(rule: Rule, lines: [Line], side: Side, from: Date) -> WrongMinute? {
-  var fired = TimesByDate()
-  for each in CronDate.all() { fired[each] = times_of(lines, each) }
+fn nearest_wrong_minute(rule: Rule, lines: [Line], side: Side, from: Date) -> WrongMinute? {
+  claim if result is some(wrong) { side.has(wrong.date, from) and wrong.is_true(rule, lines) }
+  claim every date: Date, at: Time {
+    if side.has(date, from) and (run_count(lines, date, at) > 0) != rule.wants(date, at) {
+      result is some(wrong) and match side {
+        :before => not is_earlier(wrong.date, wrong.at, date, at)
+        :after => not is_earlier(date, at, wrong.date, wrong.at)
+      }
+    }
+  }
+
+  claim never panics
+
+  fired = times_by_date(lines)
+  prove every other: Date {
+    is_as_expected(rule, fired, other)
+      == every now: Time { (run_count(lines, other, now) > 0) == rule.wants(other, now) }
+  } by {
+    prove every now: Time {
+      run_count(lines, other, now) == firings(lines, CronDate.of(other), now)
+    }
+  }
 
   date = try nearest_surprise(rule, YearKinds.of(rule), fired, side, from)
   wanted = rule.times_on(date)
-  wrong = wanted.unshared(times_of(lines, CronDate.of(date)))
+  wrong = wanted.unshared(fired[CronDate.of(date)])
   at = (if side is :before { wrong.last() } else { wrong.first() })
     else panic("the date has a wrong minute")
 
   WrongMinute { date, at, mistake: if wanted.has(at) { :missed_run } else { :extra_run } }
 }
 
+fn times_by_date(lines: [Line]) -> TimesByDate {
+  claim every date: CronDate {
+    result.get(date) is some(times)
+      and every at: Time { times.has(at) == (firings(lines, date, at) > 0) }
+  }
+
+  Map.of(CronDate.all(), date => (date, times_of(lines, date)))
+}
+
 fn times_of(lines: [Line], date: CronDate) -> Times {
+  claim every at: Time { result.has(at) == (firings(lines, date, at) > 0) }
+
   var times = Times {}
   for line in lines {
     if line.matches_date(date) { times = times.union(line.times()) }

@@ -4,7 +4,7 @@ import time { Date, Year }
 import ./calendar { CronDate, Time, dates_in }
 import ./rule { Rule }
 import ./times { Times }
-import ./years { YearKind, YearKinds }
+import ./years { YearKind, YearKinds, like_years_have_twins }
 
 pub type TimesByDate = Map<CronDate, Times>
 
@@ -47,13 +47,31 @@ pub fn nearest_surprise(
   var checked = Set<YearKind>()
   year_count = if side is :before { from.year + 1 } else { calendar.year_count - from.year }
   for distance in 0..year_count {
+    invariant every date: Date {
+      if checked.has(kinds.kind(date.year)) { is_as_expected(rule, expected, date) }
+    }
+
+    invariant every date: Date {
+      if side.has(date, from) and (date.year - from.year).abs() < distance {
+        is_as_expected(rule, expected, date)
+      }
+    }
+
     year = if side is :before { from.year - distance } else { from.year + distance }
     kind = kinds.kind(year)
     if checked.has(kind) { continue }
     if surprise_in(year, rule, expected, side, from) is some(found) { return found }
 
     // Only part of the first year is searched, so it can't stand for its kind.
-    if distance > 0 { checked.add(kind) }
+    if distance == 0 { continue }
+
+    prove every date: Date {
+      if kinds.kind(date.year) == kind { is_as_expected(rule, expected, date) }
+    } by {
+      like_years_have_twins(rule, kinds, date, year)
+    }
+
+    checked.add(kind)
   }
 
   none

@@ -93,8 +93,10 @@ pub fn Times.unshared(self, other: Times) -> Times {
 // Returns the earliest time in the set.
 pub fn Times.first(self) -> Time? {
   claim if result is some(at) { @has(at) }
-  claim if result is none {
-    every at: Time { not @has(at) }
+  claim every at: Time {
+    if @has(at) {
+      result is some(first) and first.since_midnight() <= at.since_midnight()
+    }
   }
 
   if self == Times {} { return none }  // This is the usual case, and quicker than the loop.

@@ -1,0 +1,39 @@
+// What stays true of each month's needs as they're gathered and pooled.
+
+part of fit
+
+// Says whether one of the month's samples calls for each thing that's needed.
+spec fn comes_from(needs: Needs, samples: TimesByDate, month: Int, at: Time) -> Bool {
+  (has_run_in(samples, month, at) or not needs.has_runs())
+    and (every weekday: WeekdayNumber, day: Value {
+      if needs.runs[weekday].has(day) {
+        any date, times in samples {
+          date.month == month and date.day == day and date.weekday == weekday and times.has(at)
+        }
+      }
+    })
+    and (every day: Value {
+      if needs.barred.of_month.has(day) {
+        any date, times in samples {
+          date.month == month and date.day == day and not times.has(at)
+        }
+      }
+    })
+    and every weekday: Value {
+      if needs.barred.of_week.has(weekday) {
+        any date, times in samples {
+          date.month == month and date.weekday == weekday and not times.has(at)
+        }
+      }
+    }
+}
+
+// Says whether each month has its own needs, or greater ones that are met.
+spec fn can_stand_for(pooled: [Needs; 13], own: [Needs; 13]) -> Bool {
+  every month in 0..13 {
+    pooled[month] == own[month]
+      or (own[month].has_runs()
+        and pooled[month].includes(own[month])
+        and pooled[month].allows(pooled[month].days()))
+  }
+}

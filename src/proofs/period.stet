@@ -1,0 +1,74 @@
+// Why a period's samples can be reached just when it has no clash.
+
+part of period
+
+proof fn reachable_samples_rule_out_a_clash(period: Period, samples: TimesByDate, rule: Rule) {
+  require period.is_sampled_by(samples, rule), are_reachable(samples)
+
+  claim not period.has_clash(rule)
+
+  prove every clash: DayClash { not period.shows(clash, rule) } by {
+    if period.shows(clash, rule) {
+      prove is_as_expected(rule, samples, clash.fires_on)
+      prove is_as_expected(rule, samples, clash.skips_same_day)
+      prove is_as_expected(rule, samples, clash.skips_same_weekday)
+      prove is_reachable(samples, CronDate.of(clash.fires_on), clash.at)
+    }
+  }
+}
+
+proof fn three_dates_clash(period: Period, rule: Rule, run: CronDate, at: Time) {
+  require any date: Date {
+    period.has(date) and CronDate.of(date) == run and rule.wants(date, at)
+  }
+
+  require any date: Date {
+    period.has(date)
+      and date.month == run.month
+      and date.day == run.day
+      and not rule.wants(date, at)
+  }
+
+  require any date: Date {
+    period.has(date)
+      and date.month == run.month
+      and CronDate.of(date).weekday == run.weekday
+      and not rule.wants(date, at)
+  }
+
+  claim period.has_clash(rule)
+
+  prove every fires_on: Date, skips_same_day: Date, skips_same_weekday: Date {
+    if period.shows(DayClash { at, fires_on, skips_same_day, skips_same_weekday }, rule) {
+      period.has_clash(rule)
+    }
+  }
+}
+
+proof fn an_unreachable_sample_is_a_clash(period: Period, samples: TimesByDate, rule: Rule) {
+  require period.is_sampled_by(samples, rule)
+
+  claim are_reachable(samples) or period.has_clash(rule)
+
+  prove every date: CronDate, at: Time {
+    if samples.get(date) is some(times) and times.has(at) and not is_reachable(samples, date, at) {
+      period.has_clash(rule)
+    }
+  } by {
+    three_dates_clash(period, rule, date, at)
+  }
+}
+
+proof fn a_contradiction_is_a_clash(before: Period, samples: TimesByDate, rule: Rule, date: Date) {
+  require before.is_sampled_by(samples, rule), before.first <= before.last < date
+  require samples.has(CronDate.of(date)), not is_as_expected(rule, samples, date)
+
+  spec longer = Period { ..before, last: date }
+  claim longer.has_clash(rule)
+
+  prove every at: Time {
+    if samples[CronDate.of(date)].has(at) != rule.wants(date, at) { longer.has_clash(rule) }
+  } by {
+    three_dates_clash(longer, rule, CronDate.of(date), at)
+  }
+}
