@@ -71,10 +71,8 @@ pub fn day_before(date: Date) -> Date {
   claim never panics
 
   before = date.plus_days(-1) else panic("only the first date has none before it")
-  prove time.epoch_day(before) == time.epoch_day(date) - 1
   prove every other: Date { (other <= before) == (other < date) } by {
     time.epoch_day_is_monotonic(other, date)
-    time.epoch_day_is_monotonic(before, other)
   }
 
   before
@@ -88,7 +86,6 @@ pub fn dates_in(year: Year) -> List<Date> {
   var dates = List<Date>()
   for month in 1..13 {
     for day in 1..time.days_in_month(year, month) + 1 {
-      invariant dates.is_sorted()
       invariant every date: Date {
         dates.has(date) == (date.year == year and (date.month, date.day) < (month, day))
       }

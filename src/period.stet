@@ -76,7 +76,6 @@ pub fn Period.samples(self, rule: Rule) -> TimesByDate fails PeriodRefusal {
     decreases time.epoch_day(@last) - time.epoch_day(latest)
 
     proof time.epoch_day_is_monotonic(latest, date)
-    proof time.epoch_day_is_monotonic(@last, date)
     add_sample(edit samples, rule, Period { first: @first, last: day_before(date) }, date)
     latest = date
   }

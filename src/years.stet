@@ -76,7 +76,6 @@ pub proof fn like_years_have_twins(rule: Rule, kinds: YearKinds, date: Date, yea
 
   // The week is one of the intervals, so cron can't tell the date from its twin either.
   prove in_phase(twin, date, minutes_per_week)
-  prove CronDate.of(twin) == CronDate.of(date)
   prove every at: Time { rule.wants(twin, at) == rule.wants(date, at) } by {
     like_dates_fire_alike(rule, twin, date, at)
   }

@@ -12,7 +12,6 @@ proof fn reachable_samples_rule_out_a_clash(period: Period, samples: TimesByDate
       prove is_as_expected(rule, samples, clash.fires_on)
       prove is_as_expected(rule, samples, clash.skips_same_day)
       prove is_as_expected(rule, samples, clash.skips_same_weekday)
-      prove is_reachable(samples, CronDate.of(clash.fires_on), clash.at)
     }
   }
 }
