@@ -1,8 +1,8 @@
 // Schedules that are far larger than a person would write.
 
-import cronlines { Month, Time, at, between, every, yearly }
+import cronlines { Month, Time, at, between, dates, every, weekdays, workdays, yearly }
 import random
-import ./helpers { texts }
+import ./helpers { date, texts }
 
 test "a schedule with different random times on every date is expressed" {
   set_time_limit(120s)
@@ -35,4 +35,20 @@ test "a schedule that's used twice in each of 20 changes is expressed" {
   }
 
   expect texts(schedule) == ["0 * * 1-11 *", "0 0-8,12-23 21-31 12 *", "0 9-11 * 12 *"]
+}
+
+test "thirty holidays that are all past leave one line, which never goes wrong again" {
+  holidays = date("2026-12-01").through(date("2026-12-30"))
+  schedule = at([Time(9)]).during(weekdays(workdays)).except(dates(holidays))
+  answer = schedule.cron_lines_for(date("2027-01-01"), date(each("2027-12-31", "9999-12-31")))
+  expect answer.lines.map(line => "{line}") == ["0 9 * * 1-5"]
+  expect answer.wrong_before?.date == date("2026-12-30") and answer.wrong_after is none
+}
+
+test "an interval that has different times on nearly every date gets lines for a year" {
+  set_time_limit(120s)
+
+  answer = every(97m).cron_lines_for(date("2027-01-01"), date("2027-12-31"))
+  expect 0 < answer.lines.size <= (365 * 1440).ceil_div(97)
+  expect answer.wrong_after?.date == date("2028-01-01")
 }
