@@ -24,5 +24,13 @@ fn main() {
   print_job("warn-staff", mornings.during(weekdays([:friday])).during(days([13])))
 
   pay_weeks = cronlines.every_other_week(starting: Date { year: 2027, month: 1, day: 4 })
-  print_job("run-payroll", mornings.during(weekdays([:friday])).during(pay_weeks))
+  payroll = mornings.during(weekdays([:friday])).during(pay_weeks)
+  print_job("run-payroll", payroll)
+
+  quarter = payroll.cron_lines_for(
+    Date { year: 2027, month: 1, day: 1 },
+    Date { year: 2027, month: 3, day: 31 },
+  )
+  Console.print("# {quarter.comment()}")
+  for line in quarter.lines { Console.print("{line} run-payroll") }
 }

@@ -14,7 +14,11 @@ test "the demo prints a crontab" {
     0 6 1 * 1 send-report
     """
 
-  expect lines.size == 7
+  expect lines.size == 10
   expect lines[5].starts_with("# warn-staff was refused: cron accepts either day field")
   expect lines[6].starts_with("# run-payroll was refused: an interval of 14 days")
+  expect lines[7]
+    == "# Before 2027-01-01 these lines last go wrong with a missed run at 2026-12-25 06:00, and "
+      + "after 2027-03-31 they first go wrong with a missed run at 2027-04-02 06:00."
+  expect lines[8] == "0 6 8,22 1 * run-payroll" and lines[9] == "0 6 5,19 2,3 * run-payroll"
 }
