@@ -1,5 +1,5 @@
 # cronlines
-Converts a typed recurring schedule into a small set of cron lines that fire at exactly those times, with no two at the same minute. A schedule that cron can't express is refused with the reason, and never approximated.
+Converts a typed recurring schedule into a small set of cron lines that fire at exactly those times, with no two at the same minute. A schedule that cron can't express is refused with the reason, and never approximated. It can still get lines for a period, such as this year, with the minute at which they go wrong.
 
 Add it to your project with `stet add PATH/TO/cronlines local/cronlines`.
 
@@ -33,9 +33,11 @@ A schedule is a set of minutes on the clock that cron runs by. Windows and days 
 | `repeating(length, interval, from, on)` | A window at any interval, such as 4 days in every 8. |
 | `every_other_week(starting)` | The seven days from a date, and alternate weeks. |
 | `weekdays([:monday])`, `days([1, 15])`, `days_from_end([1])`, `months([:may])`, `yearly(:december, 25)` | Those whole days. |
+| `dates([good_friday, boxing_day])` | Those whole days, each in just its own year. Order and repeats don't matter. |
+| `dates_through(first, last)` | The whole days of a run, including both ends. |
 | `a.plus(b)`, `a.during(b)`, `a.except(b)` | Those in either, in both, or only in the first. |
 
-An interval or a length that isn't a positive whole number of minutes fails with `InvalidDuration`.
+An interval or a length that isn't a positive whole number of minutes fails with `InvalidDuration`. A run or a period whose last date is before its first fails with `ReversedDates`. Dates are `time.Date`s.
 
 `schedule.cron_lines()` returns a list of `Line`, each of which prints as five fields. They use only numbers, `*`, lists, ranges and steps. Both a schedule and a line have `fires_at(date, time)`.
 
@@ -47,16 +49,59 @@ An interval or a length that isn't a positive whole number of minutes fails with
 | `:interval_drifts` | Every other week, every 5 hours, or any interval that doesn't divide a week |
 | `:needs_both_day_fields` | Friday the 13th, the first Monday of the month, or workdays except December 25 |
 | `:depends_on_leap_year` | The last day of February |
+| `:no_year_field` | 2027-03-15, or every day except this year's change freeze |
 
-Only the minutes matter, and not how they were built. So `every(7h)` is expressed with weekdays, and `every(5h).plus(every(1h))` is `0 * * * *`.
+Only the minutes matter, and not how they were built. So `every(7h)` is expressed with weekdays, and `every(5h).plus(every(1h))` is `0 * * * *`. Dates that change nothing, such as a holiday on a Saturday, cause no refusal.
+
+## Lines for a period
+`schedule.cron_lines_for(first, last)` gives lines that are exact from the first date through the last.
+
+```stet
+import local/cronlines { Time, at, days_from_end }
+import time { Date }
+
+fn main() {
+  first = Date { year: 2025, month: 1, day: 1 }
+  last = Date { year: 2027, month: 12, day: 31 }
+  answer = at([Time(23)]).during(days_from_end([1])).cron_lines_for(first, last)
+  Console.print("# {answer.comment()}")
+  for line in answer.lines { Console.print("{line} close-books") }
+}
+```
+```
+# Before 2025-01-01 these lines last go wrong with a missed run at 2024-02-29 23:00, and after 2027-12-31 they first go wrong with an extra run at 2028-02-28 23:00.
+0 23 31 * * close-books
+0 23 28 2 * close-books
+0 23 30 4,6,9,11 * close-books
+```
+
+| In a `PeriodLines` | What it is |
+|-|-|
+| `lines` | The lines, for the period from `first` through `last`. |
+| `wrong_before` | The last minute before the period at which they're wrong. Install them after it. |
+| `wrong_after` | The first such minute after the period. Replace them before it. |
+| `comment()` | Both, as one sentence on one line. |
+
+Each of the two is a `WrongMinute`, with a `date`, a time `at`, and a `mistake` that's `:extra_run` or `:missed_run`. It's none if the lines are right back to the year 0, or on through 9999.
+
+A schedule that has lines for all time gets those, whatever the period. Otherwise lines that you forget stay tame: they only fire at a time of day in a month if the schedule does so in that month within the period. So a period with no runs gets no lines.
+
+A year or less always works. If no lines at all are exact over a longer period, the call fails with a `PeriodRefusal`. That prints as a sentence, and its `latest_last` is the latest last date that works with the same first date.
+
+## Before you install the lines
+- **A run may be skipped or repeated when the clock changes,** as it does for daylight saving. Times are those of cron's clock, and the lines aren't rewritten for that. Running cron in UTC avoids it.
+- **A line with both day fields needs a cron that accepts either,** as crontab(5) says. `0 9 1 * 1` means the 1st and also Mondays. Lines for a period often use both, since that saves lines.
 
 ## What's proved
 These hold for every schedule, and every date from the year 0 to 9999.
-- **Each call gives the minutes that the table says,** and so do the defaults of `every` and the list `workdays`. `Schedule.fires_at` answers by the same definition. A duration is rejected just when it isn't a positive whole number of minutes, and `Time.of` accepts just the real times.
+- **Each call gives the minutes that the table says,** and so do the defaults of `every` and the list `workdays`. `Schedule.fires_at` answers by the same definition. A duration is an error just when it isn't a positive whole number of minutes, a run or a period just when it ends before it starts, and `Time.of` accepts just the real times.
 - **The text that you paste is right.** One printed line runs at each of the schedule's minutes, and none at any other. `Line.fires_at` agrees with the text.
 - **The text is portable.** It's five fields of `*`, numbers in range, lists, ranges and steps. `*/n` is only used where n divides the field, and never in a day field. A day field that isn't `*` leaves some value out.
 - **If cron can express a schedule, you get its lines.** No call panics or loops forever, however many parts the schedule has, and it's only refused if no list of `Line`s could express it.
-- **A refusal is true.** The schedule fires on and skips the dates that it gives. An interval that it names is one that the schedule was built with, doesn't divide a week, and tells those dates apart. If it blames leap years, the dates are in a leap and a common February, and one of the schedule's counts from the month's end tells them apart.
+- **A refusal is true.** The schedule fires on and skips the dates that it gives. An interval that it names is one that the schedule was built with, doesn't divide a week, and tells those dates apart. If it blames leap years, the dates are in a leap and a common February, and one of the schedule's counts from the month's end tells them apart. If it blames the lack of a year field, one of the schedule's lists or runs of dates tells them apart.
+- **Lines for a period are right throughout it, and out to the two wrong minutes.** Those are outside the period, and the lines make the mistakes that they name. No two lines run at the same minute, in the period or out of it. Their text is portable too, and agrees with `Line.fires_at`.
+- **They're the lines for all time if there are any,** and otherwise they're tame.
+- **If any lines could do for a period, you get some.** It's only refused if every list of `Line`s gets one of its minutes wrong, and never if it's a year or less. From the same first date, the periods that are refused are just those that end after `latest_last`.
 
 `cron_lines` also checks its lines against the schedule on every call, and that check is proved to pass.
 
@@ -67,9 +112,11 @@ The proofs stop in these places:
 
 These are only tested:
 - **No two lines differ in just one field,** and the lines come in the order that NOTES.md gives.
-- **There are few lines.** Whatever one line can say gets one. Where only three fields vary, with twelve combinations or fewer, the cases that are searched get at most one more than the fewest possible. That doesn't carry over to larger ones, which can get several more. Forty larger schedules may not get more lines than they do today.
-- A refusal's sentence says what its fields do.
-- Where several parts tell a refusal's dates apart, it doesn't name one that's inside something that treats the two alike. Nor does it name one that only shares the minutes out, as alternate weeks do between two crews, though that's only tested where no two parts have the same drifting interval. A schedule may have other faults than the one that's named.
+- **There are few lines.** Whatever one line can say gets one. Where only three fields vary, with twelve combinations or fewer, the cases that are searched get at most one more than the fewest possible. That doesn't carry over to larger ones, which can get several more. Forty larger schedules may not get more lines than they do today. For a period, whatever one line can say still gets one, and twenty larger schedules are held to today's count.
+- A refusal's sentence says what its fields do, and so does a period's comment.
+- Where several parts tell a refusal's dates apart, it doesn't name one that's inside something that treats the two alike. Nor does it name one that only shares the minutes out, as alternate weeks do between two crews, though that's only tested where no two parts have the same drifting interval. Calendar dates aren't blamed for a drift that they only happen to fall on, in the examples that are tested. A schedule may have other faults than the one that's named.
 
 ## Speed
 An ordinary schedule takes a few milliseconds, and one with different random times on every date about half a second. There's no limit on the number of parts, and the time grows in step with it: 1,000 take a tenth of a second, and 200,000 up to three minutes and 200 MB. A schedule that you use several times in another only counts once. The slow case is a schedule that hides several drifting intervals, as the `every(5h)` example hides one. Each day of the 10,000 years may then be checked against each part, which takes about 3 seconds for four parts, and half a minute for 900.
+
+A year's lines for workdays with 30 holidays take about 10 milliseconds, whether or not the holidays are past, and lines for 8,000 years about 30. Each year in which a schedule names a date is checked against each part. So put many dates in one list: all 3.6 million take half a second that way, while 1,000 separate parts in 1,000 different years take 5 seconds.
