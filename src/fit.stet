@@ -2,7 +2,6 @@
 
 part proofs/fit
 
-import arrays
 import ./calendar { CronDate, MonthNumber, Time, WeekdayNumber, minutes_per_day }
 import ./merge { are_apart, are_tidy }
 import ./needs { Needs }
@@ -71,7 +70,10 @@ fn days_by_month(samples: TimesByDate, at: Time) -> [Days; 13] {
     }
   }
 
-  arrays.map(by_month, needs => needs.days())
+  var chosen = [Days {}; 13]
+  for month, needs in by_month { chosen[month] = needs.days() }
+
+  chosen
 }
 
 // Gives two months, and those already pooled with them, the same needs, if some days can meet
@@ -95,7 +97,9 @@ fn pool(
   uses_both_fields = not days.of_month.is_empty() and not days.of_week.is_empty()
   if not pooled.allows(days) or (uses_both_fields and not allows_both_fields) { return }
 
-  by_month = arrays.map(by_month, needs => if needs == a or needs == b { pooled } else { needs })
+  for edit needs in by_month {
+    if needs == a or needs == b { needs = pooled }
+  }
 }
 
 fn needs_by_month(samples: TimesByDate, at: Time) -> [Needs; 13] {
