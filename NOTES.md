@@ -24,6 +24,6 @@ None. The owner has settled the earlier ones, with these decisions:
 - A day that a month doesn't have is skipped, and not moved to the month's end.
 - Lines come in order of their hours, and then their minutes, whatever their dates. Each field is compared as a rising list, so 9 comes before 9,17 and that before 10. Sunday is written as 0.
 - `*/n` is only written where n divides the field evenly, and never in a day field.
-- Where both calendar dates and a drifting interval or February's end tell a refusal's dates apart, the calendar dates are only blamed if the other cause doesn't show by itself on that day in other years.
+- Where both calendar dates and a drifting interval or February's end tell a refusal's dates apart, the calendar dates are only blamed if the other cause never shows by itself from one date with that month, day and weekday to the next.
 - Lines for a period are chosen to be few, and not to stay right for as long as possible outside it.
 - Where either day field would do for a period, the one that lists fewer values is used, and days of the month win a tie. So a single run is written as its date.
