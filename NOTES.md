@@ -1,7 +1,9 @@
 # Notes
 
 ## Open questions about the spec
-None. The owner has settled the earlier ones, with these decisions:
+- **With one day field, may a job start twice outside its period?** We take it that rule 2 stands, so lines that break it don't count as lines that "could do" in rules 4 and 7. A line for the 1st and a line for Mondays, at the same time in the same month, both fire in a year when that 1st is a Monday. So "the 1st and also Mondays" is refused for all time, and usually for a period of much over a year, even if the two don't meet in it.
+
+The owner has settled the earlier ones, with these decisions:
 - **We write portable crontab(5) only.** There's no `L`, no `#` and no trick with `*/2` in a day field. A line that restricts both day fields relies on crontab(5)'s rule that either may match.
 - **A schedule that never fires has no lines.** February 30 gives an empty list and not a refusal.
 - **Small is enough.** Compatible lines are merged, but 7 lines where 5 would do is fine.
@@ -16,6 +18,8 @@ None. The owner has settled the earlier ones, with these decisions:
 6. I'm never given two lines that differ in only one field, where one line would do.
 7. If any lines could do for my period, I get lines. If none could, I'm told the latest last date that would get some.
 8. If my schedule has lines for all time, I get those for any period. Otherwise lines that I forget stay tame: they fire at a time of day in a month only if the schedule does so in that month within the period.
+9. With the option for one day field, no line that I'm given restricts both. Wherever these rules speak of cron, or of what lines could do, they then mean a scheduler that takes only such lines.
+10. If none of the lines that I'd get without that option restricts both day fields, I get the same lines with it.
 
 ## Other rules
 - A window whose end is the same as its start is the whole day, or for `weekly_between`, the whole week.
@@ -27,3 +31,4 @@ None. The owner has settled the earlier ones, with these decisions:
 - Where both calendar dates and a drifting interval or February's end tell a refusal's dates apart, the calendar dates are only blamed if the other cause never shows by itself from one date with that month, day and weekday to the next.
 - Lines for a period are chosen to be few, and not to stay right for as long as possible outside it.
 - Where either day field would do for a period, the one that lists fewer values is used, and days of the month win a tie. So a single run is written as its date.
+- With the option for one day field, a refusal for all time that's about the day fields is a `DayFieldRefusal`, even for Friday the 13th. `:needs_both_day_fields` says that cron accepts either field, which isn't true of that scheduler. Refusals about the year are the same as without the option.
