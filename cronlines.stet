@@ -14,6 +14,7 @@ import ./src/audit
 import ./src/calendar { minutes_per_day, minutes_per_week }
 import ./src/cycle { Cycle, Span, minute_number, same_every_day }
 import ./src/date_set { DateSet }
+import ./src/day_fields { refusal_for_clash, refusal_for_line }
 import ./src/drift
 import ./src/line
 import ./src/meaning { is_whole_minutes, is_within, minute_of_day, minute_of_week }
@@ -37,6 +38,8 @@ pub type Month = calendar.Month
 pub type MonthNumber = calendar.MonthNumber
 pub type DayOfMonth = calendar.DayOfMonth
 pub type Line = line.Line
+pub type DayFields = day_fields.DayFields
+pub type DayFieldRefusal = day_fields.DayFieldRefusal
 pub type Refusal = refusal.Refusal
 pub type DayClash = refusal.DayClash
 pub type YearClash = refusal.YearClash
@@ -337,6 +340,22 @@ pub fn Schedule.cron_lines(self) -> List<Line> fails Refusal {
   drift.check_every_year(@rule, wanted)
   lines = product.lines_of(merge.fewest(split.into_products(wanted)))
   if not audit.is_exact(lines, wanted) { panic("the lines don't match the schedule") }
+  lines
+}
+
+// Returns the lines that `cron_lines` does, unless one restricts more day fields than are allowed.
+// No other lines could do then, so the schedule is refused.
+//
+// This isn't a parameter of `cron_lines`, whose callers would all have to handle one more failure.
+pub fn Schedule.cron_lines_with(self, fields: DayFields) -> List<Line>
+    fails Refusal | DayFieldRefusal {
+  if fields is :both_day_fields { return @cron_lines() }
+
+  lines = @cron_lines() catch :needs_both_day_fields(clash) { fail refusal_for_clash(clash) }
+  if lines.first_where(each => each.restricts_both_day_fields()) is some(found) {
+    fail refusal_for_line(found)
+  }
+
   lines
 }
 

@@ -45,6 +45,11 @@ pub fn Line.fires_at(self, date: Date, at: Time) -> Bool {
   @matches_date(CronDate.of(date)) and @matches_time(at)
 }
 
+// Says whether neither day field is `*`.
+pub fn Line.restricts_both_day_fields(self) -> Bool {
+  @days != Field.day.all_values() and @weekdays != Field.weekday.all_values()
+}
+
 internal fn Line.matches_time(self, at: Time) -> Bool {
   @hours.has(at.hour) and @minutes.has(at.minute)
 }
@@ -65,7 +70,7 @@ internal fn Line.times(self) -> Times {
 internal fn Line.matches_date(self, date: CronDate) -> Bool {
   if not @months.has(date.month) { return false }
 
-  if @days != Field.day.all_values() and @weekdays != Field.weekday.all_values() {
+  if @restricts_both_day_fields() {
     @days.has(date.day) or @weekdays.has(date.weekday)
   } else {
     @days.has(date.day) and @weekdays.has(date.weekday)

@@ -92,4 +92,4 @@ fn spelled(interval: Duration) -> Text {
   minutes.with_noun("minute", "minutes")
 }
 
-fn named(date: Date) -> Text { "{Weekday.all[CronDate.of(date).weekday].title} {date}" }
+internal fn named(date: Date) -> Text { "{Weekday.all[CronDate.of(date).weekday].title} {date}" }

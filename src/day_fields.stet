@@ -1,0 +1,71 @@
+// The option for one day field on a line, and why a schedule may not keep to it.
+//
+// Every day of a month falls on every weekday in some year. So a line for days of the month and a
+// line for weekdays can't share a time in a month, or the job would start twice when they met.
+
+import time { Date }
+import ./calendar { CronDate, Time, longest }
+import ./line { Line }
+import ./refusal { DayClash, named }
+import ./values { Value, Values }
+
+// How many of its two day fields a line may restrict.
+pub type DayFields = both_day_fields | one_day_field
+
+// Neither day field can pick out the schedule's dates by itself. It skips a date with the same day
+// of the month as `fires_on`, and one with the same weekday as `also_fires_on`. All are in the same
+// month, though not always in the same year, and two of them may be the same date.
+pub data DayFieldRefusal {
+  at: Time,
+  fires_on: Date,
+  skips_same_day: Date,
+  also_fires_on: Date,
+  skips_same_weekday: Date,
+}
+
+pub DayFieldRefusal is Shown {
+  fn text(self) -> Text {
+    problem = if @fires_on == @also_fires_on {
+      "needs both to match: it fires at {@at} on {named(@fires_on)}, but not on "
+        + "{named(@skips_same_day)} or {named(@skips_same_weekday)}"
+    } else {
+      "needs both, and a line for each would fire twice when they meet: it fires at {@at} on "
+        + "{named(@fires_on)} but not on {named(@skips_same_day)}, and on {named(@also_fires_on)} "
+        + "but not on {named(@skips_same_weekday)}"
+    }
+
+    "a line may restrict only one day field, but this schedule {problem}"
+  }
+}
+
+// Returns the refusal for a schedule whose day fields have to match together.
+pub fn refusal_for_clash(clash: DayClash) -> DayFieldRefusal {
+  DayClash { at, fires_on, skips_same_day, skips_same_weekday } = clash
+  DayFieldRefusal { at, fires_on, skips_same_day, also_fires_on: fires_on, skips_same_weekday }
+}
+
+// Returns the refusal for a schedule that has this among its lines for all time. It gives a date
+// that the line skips, and the two that the line reaches if just the weekday or the day is changed.
+pub fn refusal_for_line(line: Line) -> DayFieldRefusal {
+  day = lowest(line.days)
+  dates = CronDate.all()
+  skipped = dates.first_where(
+    date => line.months.has(date.month)
+      and day <= longest(date.month)
+      and not line.matches_date(date)
+  ) else panic("a line only has both day fields if one of its months needs them")
+
+  DayFieldRefusal {
+    at: Time(lowest(line.hours), lowest(line.minutes)),
+    fires_on: CronDate { ..skipped, weekday: lowest(line.weekdays) }.example(),
+    skips_same_day: skipped.example(),
+    also_fires_on: CronDate { ..skipped, day }.example(),
+    skips_same_weekday: skipped.example(),
+  }
+}
+
+fn lowest(field: Values) -> Value {
+  proved require not field.is_empty()
+
+  field.first() else panic("a field lists some value")
+}
