@@ -300,7 +300,11 @@ pub spec fn Schedule.is_tame(self, answer: PeriodLines) -> Bool {
 
 // Says whether the period has dates that no lines could all get right.
 pub spec fn Schedule.has_clash(self, first: Date, last: Date) -> Bool {
-  period.Period { first, last }.has_clash(@rule)
+  @has_clash_with(:both_day_fields, first, last)
+}
+
+pub spec fn Schedule.has_clash_with(self, fields: DayFields, first: Date, last: Date) -> Bool {
+  period.Period { first, last }.has_clash(@rule, fields)
 }
 
 pub proof fn Schedule.a_clash_rules_out(self, lines: [Line], first: Date, last: Date) {
@@ -311,7 +315,24 @@ pub proof fn Schedule.a_clash_rules_out(self, lines: [Line], first: Date, last: 
     }
   }
 
-  period_lines.a_clash_rules_out(lines, @rule, period.Period { first, last })
+  @a_clash_rules_out_with(:both_day_fields, lines, first, last)
+}
+
+pub proof fn Schedule.a_clash_rules_out_with(
+  self,
+  fields: DayFields,
+  lines: [Line],
+  first: Date,
+  last: Date,
+) {
+  claim if @has_clash_with(fields, first, last) and fields.could_use(lines) {
+    any date: Date, now: Time {
+      first <= date <= last
+        and (any each in lines { each.fires_at(date, now) }) != @wants(date, now)
+    }
+  }
+
+  period_lines.a_clash_rules_out(lines, @rule, period.Period { first, last }, fields)
 }
 
 // Says whether the schedule asks for that minute.
@@ -362,24 +383,28 @@ pub fn Schedule.cron_lines_with(self, fields: DayFields) -> List<Line>
 // Returns cron lines that are exact from the first date through the last, and never fire twice in
 // one minute. A period is only refused if no lines could do, so a year or less always gets some.
 //
-// If `cron_lines` gives lines, these are the same. Otherwise they only fire at a time of day in a
-// month if the schedule does so within the period.
-pub fn Schedule.cron_lines_for(self, first: Date, last: Date) -> PeriodLines
-    fails ReversedDates | PeriodRefusal {
+// If `cron_lines_with(fields)` gives lines, these are the same. Otherwise they only fire at a time
+// of day in a month if the schedule does so within the period.
+pub fn Schedule.cron_lines_for(
+  self,
+  first: Date,
+  last: Date,
+  fields: DayFields = :both_day_fields,
+) -> PeriodLines fails ReversedDates | PeriodRefusal {
   claim if succeeds {
     result.first == first and result.last == last and @is_kept_by(result)
   }
 
   claim if succeeds {
-    if @cron_lines() returns lines { result.lines == lines } else { @is_tame(result) }
+    if @cron_lines_with(fields) returns lines { result.lines == lines } else { @is_tame(result) }
   }
 
   claim (fails ReversedDates(_)) == (last < first)
-  claim (fails PeriodRefusal(_)) == @has_clash(first, last)
+  claim (fails PeriodRefusal(_)) == @has_clash_with(fields, first, last)
   claim if fails PeriodRefusal(reason) {
-    reason.first == first
-      and first <= reason.latest_last
-      and every other: Date { @has_clash(first, other) == (other > reason.latest_last) }
+    reason.first == first and first <= reason.latest_last and every other: Date {
+      @has_clash_with(fields, first, other) == (other > reason.latest_last)
+    }
   }
 
   claim never panics
@@ -387,8 +412,17 @@ pub fn Schedule.cron_lines_for(self, first: Date, last: Date) -> PeriodLines
 
   if last < first { fail ReversedDates { first, last } }
 
-  lines = @cron_lines() catch _ { return fitted_lines(@rule, first, last) }
-  proof @a_clash_rules_out(lines, first, last)
+  lines = @cron_lines_with(fields) catch _ {
+    // The option doesn't change lines that already keep to it.
+    if fields is :one_day_field {
+      usual = fitted_lines(@rule, first, last, :both_day_fields) catch _ { none }
+      if usual is some(answer) and fields.allows(answer.lines) { return answer }
+    }
+
+    return fitted_lines(@rule, first, last, fields)
+  }
+
+  proof @a_clash_rules_out_with(fields, lines, first, last)
   PeriodLines { first, last, lines, wrong_before: none, wrong_after: none }
 }
 

@@ -7,10 +7,23 @@ import time { Date }
 import ./calendar { CronDate, Time, longest }
 import ./line { Line }
 import ./refusal { DayClash, named }
+import ./rule { Rule }
 import ./values { Value, Values }
 
 // How many of its two day fields a line may restrict.
 pub type DayFields = both_day_fields | one_day_field
+
+pub fn DayFields.allows(self, lines: [Line]) -> Bool {
+  self is :both_day_fields or lines.all(line => not line.restricts_both_day_fields())
+}
+
+// Says whether these are among the lines that a refusal rules out. With one day field, that leaves
+// out those that ever fire together. Otherwise even they couldn't be exact.
+pub spec fn DayFields.could_use(self, lines: [Line]) -> Bool {
+  self is :both_day_fields
+    or ((every line in lines { not line.restricts_both_day_fields() })
+      and every date: Date, at: Time { lines.count(line => line.fires_at(date, at)) <= 1 })
+}
 
 // Neither day field can pick out the schedule's dates by itself. It skips a date with the same day
 // of the month as `fires_on`, and one with the same weekday as `also_fires_on`. All are in the same
@@ -21,6 +34,18 @@ pub data DayFieldRefusal {
   skips_same_day: Date,
   also_fires_on: Date,
   skips_same_weekday: Date,
+}
+
+// Says whether the reason's dates show what it says that they do.
+pub spec fn is_true(reason: DayFieldRefusal, rule: Rule) -> Bool {
+  DayFieldRefusal { at, fires_on, skips_same_day, also_fires_on, skips_same_weekday } = reason
+  rule.wants(fires_on, at)
+    and rule.wants(also_fires_on, at)
+    and not rule.wants(skips_same_day, at)
+    and not rule.wants(skips_same_weekday, at)
+    and skips_same_day.month == fires_on.month == also_fires_on.month == skips_same_weekday.month
+    and skips_same_day.day == fires_on.day
+    and time.weekday_of(skips_same_weekday) == time.weekday_of(also_fires_on)
 }
 
 pub DayFieldRefusal is Shown {

@@ -3,9 +3,10 @@
 part proofs/fit
 
 import ./calendar { CronDate, MonthNumber, Time, WeekdayNumber, minutes_per_day }
+import ./day_fields { DayFields }
 import ./merge { are_apart, are_tidy }
 import ./needs { Needs }
-import ./period { are_reachable }
+import ./period { are_reachable, can_be_fitted }
 import ./product { Days, Product, holders }
 import ./search { TimesByDate }
 import ./split
@@ -17,8 +18,8 @@ pub spec fn has_run_in(samples: TimesByDate, month: Int, at: Time) -> Bool {
 
 // Returns products that share no minute, and have each sample's times. In each month they only have
 // times that one of its samples has.
-pub fn products(samples: TimesByDate) -> List<Product> {
-  proved require are_reachable(samples)
+pub fn products(samples: TimesByDate, fields: DayFields) -> List<Product> {
+  proved require can_be_fitted(samples, fields)
 
   claim are_tidy(result) and are_apart(result)
   claim every date, times in samples {
@@ -32,7 +33,7 @@ pub fn products(samples: TimesByDate) -> List<Product> {
   // With `List.filled_by` here, no lemma could call `cron_lines_for`.
   var by_minute = List<[Days; 13]>()
   for minute in 0..minutes_per_day {
-    by_minute.push(days_by_month(samples, Time(minute / 60, minute % 60)))
+    by_minute.push(days_by_month(samples, Time(minute / 60, minute % 60), fields))
   }
 
   var found = List<Product>()
@@ -50,8 +51,8 @@ pub fn products(samples: TimesByDate) -> List<Product> {
 
 // Chooses the days of each month on which to fire at this time. Months that get the same days can
 // share a line, so their needs are pooled wherever they can all be met.
-fn days_by_month(samples: TimesByDate, at: Time) -> [Days; 13] {
-  proved require are_reachable(samples)
+fn days_by_month(samples: TimesByDate, at: Time, fields: DayFields) -> [Days; 13] {
+  proved require can_be_fitted(samples, fields)
 
   claim every date, times in samples { result[date.month].has(date) == times.has(at) }
   claim every month, days in result { days == Days {} or has_run_in(samples, month, at) }
@@ -61,6 +62,8 @@ fn days_by_month(samples: TimesByDate, at: Time) -> [Days; 13] {
   // Two day fields can join months by coincidence, which would keep them out of a larger pool.
   spec own = by_month
   for allows_both_fields in [false, true] {
+    if allows_both_fields and fields is :one_day_field { break }
+
     for month in 2..13 {
       for earlier in 1..month {
         invariant can_stand_for(by_month, own)

@@ -4,6 +4,7 @@ part proofs/period
 
 import time { Date }
 import ./calendar { CronDate, MonthNumber, Time, day_before }
+import ./day_fields { DayFieldRefusal, DayFields }
 import ./refusal { DayClash }
 import ./rule { Rule }
 import ./search { TimesByDate, is_as_expected, nearest_surprise }
@@ -26,9 +27,23 @@ pub PeriodRefusal is Shown {
 }
 
 // Says whether the period has a run that neither day field can reach without bringing in a date
-// that's skipped. One skipped date may rule out both.
-pub spec fn Period.has_clash(self, rule: Rule) -> Bool {
-  any clash: DayClash { @shows(clash, rule) }
+// that's skipped. One skipped date may rule out both. With one day field, it's enough that each
+// field fails to reach some run at the same time in the same month.
+pub spec fn Period.has_clash(self, rule: Rule, fields: DayFields) -> Bool {
+  (any clash: DayClash { @shows(clash, rule) })
+    or (fields is :one_day_field and @needs_both_fields(rule))
+}
+
+pub spec fn Period.needs_both_fields(self, rule: Rule) -> Bool {
+  any reason: DayFieldRefusal { @shows_need(reason, rule) }
+}
+
+pub spec fn Period.shows_need(self, reason: DayFieldRefusal, rule: Rule) -> Bool {
+  day_fields.is_true(reason, rule)
+    and @has(reason.fires_on)
+    and @has(reason.skips_same_day)
+    and @has(reason.also_fires_on)
+    and @has(reason.skips_same_weekday)
 }
 
 pub spec fn Period.shows(self, clash: DayClash, rule: Rule) -> Bool {
@@ -40,9 +55,9 @@ pub spec fn Period.shows(self, clash: DayClash, rule: Rule) -> Bool {
 
 // Says whether the periods from the refusal's first date that clash are just those that end too
 // late.
-pub spec fn is_true(refusal: PeriodRefusal, rule: Rule) -> Bool {
+pub spec fn is_true(refusal: PeriodRefusal, rule: Rule, fields: DayFields) -> Bool {
   refusal.first <= refusal.latest_last and every last: Date {
-    Period { first: refusal.first, last }.has_clash(rule) == (last > refusal.latest_last)
+    Period { first: refusal.first, last }.has_clash(rule, fields) == (last > refusal.latest_last)
   }
 }
 
@@ -57,13 +72,16 @@ pub spec fn Period.is_sampled_by(self, samples: TimesByDate, rule: Rule) -> Bool
 }
 
 // Returns the rule's times for each month, day and weekday that comes round in the period.
-pub fn Period.samples(self, rule: Rule) -> TimesByDate fails PeriodRefusal {
+pub fn Period.samples(self, rule: Rule, fields: DayFields) -> TimesByDate fails PeriodRefusal {
   proved require @first <= @last
 
-  claim if succeeds { @is_sampled_by(result, rule) and are_reachable(result) }
-  claim if succeeds { not @has_clash(rule) }
+  claim if succeeds {
+    @is_sampled_by(result, rule) and can_be_fitted(result, fields)
+  }
+
+  claim if succeeds { not @has_clash(rule, fields) }
   claim if fails refusal {
-    refusal.first == @first and refusal.latest_last < @last and is_true(refusal, rule)
+    refusal.first == @first and refusal.latest_last < @last and is_true(refusal, rule, fields)
   }
 
   kinds = YearKinds.of(rule)
@@ -72,35 +90,35 @@ pub fn Period.samples(self, rule: Rule) -> TimesByDate fails PeriodRefusal {
   while nearest_surprise(rule, kinds, samples, :after, latest) is some(date) and date <= @last {
     invariant @first <= latest <= @last
     invariant Period { first: @first, last: latest }.is_sampled_by(samples, rule)
-    invariant are_reachable(samples)
+    invariant can_be_fitted(samples, fields)
     decreases time.epoch_day(@last) - time.epoch_day(latest)
 
     proof time.epoch_day_is_monotonic(latest, date)
-    add_sample(edit samples, rule, Period { first: @first, last: day_before(date) }, date)
+    add_sample(edit samples, rule, fields, Period { first: @first, last: day_before(date) }, date)
     latest = date
   }
 
-  proof reachable_samples_rule_out_a_clash(self, samples, rule)
+  proof reachable_samples_rule_out_a_clash(self, samples, rule, fields)
   samples
 }
 
 // Lengthens a period by the date that follows it, whose times the samples don't have yet.
-fn add_sample(edit samples: TimesByDate, rule: Rule, so_far: Period, date: Date)
+fn add_sample(edit samples: TimesByDate, rule: Rule, fields: DayFields, so_far: Period, date: Date)
     fails PeriodRefusal {
   proved require so_far.first < date, every other: Date { (other <= so_far.last) == (other < date) }
-  proved require so_far.is_sampled_by(samples, rule), are_reachable(samples)
+  proved require so_far.is_sampled_by(samples, rule), can_be_fitted(samples, fields)
   proved require not is_as_expected(rule, samples, date)
 
   spec longer = Period { ..so_far, last: date }
   claim if succeeds {
-    longer.is_sampled_by(samples, rule) and are_reachable(samples)
+    longer.is_sampled_by(samples, rule) and can_be_fitted(samples, fields)
   }
 
   claim if fails refusal {
-    refusal.first == so_far.first and refusal.latest_last < date and is_true(refusal, rule)
+    refusal.first == so_far.first and refusal.latest_last < date and is_true(refusal, rule, fields)
   }
 
-  proof reachable_samples_rule_out_a_clash(so_far, samples, rule)
+  proof reachable_samples_rule_out_a_clash(so_far, samples, rule, fields)
   too_long = PeriodRefusal { first: so_far.first, latest_last: so_far.last }
   seen_as = CronDate.of(date)
 
@@ -113,16 +131,43 @@ fn add_sample(edit samples: TimesByDate, rule: Rule, so_far: Period, date: Date)
   samples[seen_as] = rule.times_on(date)
   proof an_unreachable_sample_is_a_clash(longer, samples, rule)
   if not can_reach_month(samples, date.month) { fail too_long }
+
+  if fields is :one_day_field and not one_field_can_reach_month(samples, date.month) {
+    fail too_long
+  }
+}
+
+pub spec fn can_be_fitted(samples: TimesByDate, fields: DayFields) -> Bool {
+  are_reachable(samples)
+    and (fields is :both_day_fields
+      or every month: MonthNumber, at: Time { one_field_reaches(samples, month, at) })
+}
+
+// Says whether the same day field can reach all of a month's runs at this time.
+pub spec fn one_field_reaches(samples: TimesByDate, month: Int, at: Time) -> Bool {
+  (every date, times in samples {
+    if date.month == month and times.has(at) { day_reaches(samples, date, at) }
+  })
+    or every date, times in samples {
+      if date.month == month and times.has(at) { weekday_reaches(samples, date, at) }
+    }
 }
 
 // Says whether one of the day fields can reach a run without bringing in a sample that lacks it.
 pub spec fn is_reachable(samples: TimesByDate, date: CronDate, at: Time) -> Bool {
-  (every other, times in samples {
+  day_reaches(samples, date, at) or weekday_reaches(samples, date, at)
+}
+
+pub spec fn day_reaches(samples: TimesByDate, date: CronDate, at: Time) -> Bool {
+  every other, times in samples {
     if other.month == date.month and other.day == date.day { times.has(at) }
-  })
-    or every other, times in samples {
-      if other.month == date.month and other.weekday == date.weekday { times.has(at) }
-    }
+  }
+}
+
+pub spec fn weekday_reaches(samples: TimesByDate, date: CronDate, at: Time) -> Bool {
+  every other, times in samples {
+    if other.month == date.month and other.weekday == date.weekday { times.has(at) }
+  }
 }
 
 pub spec fn are_reachable(samples: TimesByDate) -> Bool {
@@ -152,7 +197,32 @@ fn can_reach_month(samples: TimesByDate, month: MonthNumber) -> Bool {
   true
 }
 
+fn one_field_can_reach_month(samples: TimesByDate, month: MonthNumber) -> Bool {
+  claim result == every at: Time { one_field_reaches(samples, month, at) }
+
+  by_day = unreachable_times(samples, month, date => date.day)
+  by_weekday = unreachable_times(samples, month, date => date.weekday)
+  by_day.intersection(by_weekday).first() is none
+}
+
 type DayValue = Int where 0 <= it <= 31
+
+// Returns the times at which a month has a run that one day field can't reach.
+fn unreachable_times(
+  samples: TimesByDate,
+  month: MonthNumber,
+  field: pure fn(CronDate) -> DayValue,
+) -> Times {
+  reachable = shared_times(samples, month, field)
+  var unreachable = Times {}
+  for date, times in samples {
+    if date.month == month {
+      unreachable = unreachable.union(times.difference(reachable[field(date)]))
+    }
+  }
+
+  unreachable
+}
 
 // Returns the times that all of a month's samples have, for each value of one day field.
 fn shared_times(

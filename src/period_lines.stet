@@ -5,6 +5,7 @@ part proofs/period_lines
 import time { Date }
 import ./audit { firings }
 import ./calendar { CronDate, Time }
+import ./day_fields { DayFields }
 import ./fit
 import ./line { Line }
 import ./meaning { is_earlier }
@@ -96,7 +97,8 @@ pub fn PeriodLines.comment(self) -> Text {
 }
 
 // Returns lines that are made for just this period.
-pub fn fitted_lines(rule: Rule, first: Date, last: Date) -> PeriodLines fails PeriodRefusal {
+pub fn fitted_lines(rule: Rule, first: Date, last: Date, fields: DayFields) -> PeriodLines
+    fails PeriodRefusal {
   proved require first <= last
 
   claim if succeeds {
@@ -106,13 +108,13 @@ pub fn fitted_lines(rule: Rule, first: Date, last: Date) -> PeriodLines fails Pe
       and is_tame(result, rule)
   }
 
-  claim if succeeds { not Period { first, last }.has_clash(rule) }
+  claim if succeeds { not Period { first, last }.has_clash(rule, fields) }
   claim if fails refusal {
-    refusal.first == first and refusal.latest_last < last and period.is_true(refusal, rule)
+    refusal.first == first and refusal.latest_last < last and period.is_true(refusal, rule, fields)
   }
 
-  samples = Period { first, last }.samples(rule)
-  lines = product.lines_of(merge.fewest(fit.products(samples)))
+  samples = Period { first, last }.samples(rule, fields)
+  lines = product.lines_of(merge.fewest(fit.products(samples, fields)))
   prove every date: Date, at: Time {
     run_count(lines, date, at) == firings(lines, CronDate.of(date), at)
   }

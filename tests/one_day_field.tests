@@ -1,8 +1,8 @@
 // The lines and refusals that schedules get with the option for one day field on a line.
 
 import cronlines {
-  DayFieldRefusal, Schedule, Time, at, dates, days, days_from_end, every, months, weekdays,
-  workdays, yearly,
+  DayFieldRefusal, PeriodLines, PeriodRefusal, ReversedDates, Schedule, Time, at, dates, days,
+  days_from_end, every, months, weekdays, workdays, yearly,
 }
 import ./helpers { date }
 
@@ -12,6 +12,22 @@ fn texts(schedule: Schedule) -> List<Text> {
 
 fn reason(schedule: Schedule) -> Text {
   lines = texts(schedule) catch refusal { return "{refusal}" }
+  panic("it wasn't refused, and gave {lines}")
+}
+
+fn lines_for(schedule: Schedule, first: Str, last: Str) -> PeriodLines {
+  schedule.cron_lines_for(date(first), date(last), :one_day_field)
+}
+
+fn texts_for(schedule: Schedule, first: Str, last: Str) -> List<Text> {
+  lines_for(schedule, first, last).lines.map(line => "{line}")
+}
+
+fn latest_last(schedule: Schedule, first: Str, last: Str) -> Text {
+  lines = texts_for(schedule, first, last) catch PeriodRefusal(refusal) {
+    return "{refusal.latest_last}"
+  }
+
   panic("it wasn't refused, and gave {lines}")
 }
 
@@ -69,4 +85,64 @@ test "allowing both day fields is the same as giving no option" {
   expect the_1st_and_mondays().cron_lines_with(:both_day_fields)
     == the_1st_and_mondays().cron_lines()
   expect friday_the_13th().cron_lines_with(:both_day_fields) fails :needs_both_day_fields(_)
+}
+
+test "a period gets the lines for all time if they each have one day field" {
+  answer = lines_for(twice_a_month_and_mondays(), "2027-04-01", "2027-04-30")
+  expect answer.lines.map(line => "{line}") == ["0 6 1,15 * *", "0 7 * * 1"]
+  expect answer.wrong_before is none and answer.wrong_after is none
+}
+
+test "Friday the 13th gets a line for a year" {
+  answer = lines_for(friday_the_13th(), "2027-01-01", "2027-12-31")
+  expect answer.lines.map(line => "{line}") == ["0 9 13 8 *"]
+  expect answer.comment()
+    == "Before 2027-01-01 these lines last go wrong with a missed run at 2026-11-13 09:00, and "
+      + "after 2027-12-31 they first go wrong with an extra run at 2028-08-13 09:00."
+}
+
+test "the last day of the month gets lines until a leap year" {
+  schedule = at([Time(23)]).during(days_from_end([1]))
+  expect texts_for(schedule, "2025-01-01", "2027-12-31")
+    == ["0 23 31 * *", "0 23 28 2 *", "0 23 30 4,6,9,11 *"]
+  expect latest_last(schedule, "2025-01-01", "2028-12-31") == "2028-02-27"
+}
+
+test "a period can't end before it starts" {
+  schedule = each(every(90m), friday_the_13th(), the_1st_and_mondays())
+  expect lines_for(schedule, "2027-03-02", "2027-03-01") fails ReversedDates(given)
+    and given == ReversedDates { first: date("2027-03-02"), last: date("2027-03-01") }
+}
+
+test "workdays apart from holidays list the days of just the months that have one" {
+  holidays = dates([date("2027-01-01"), date("2027-03-26"), date("2027-12-24")])
+  schedule = at([Time(9)]).during(weekdays(workdays)).except(holidays)
+  expect texts_for(schedule, "2027-01-01", "2027-12-31") == [
+    "0 9 4-8,11-15,18-22,25-29 1 *",
+    "0 9 * 2,4-11 1-5",
+    "0 9 1-5,8-12,15-19,22-25,29-31 3 *",
+    "0 9 1-3,6-10,13-17,20-23,27-31 12 *",
+  ]
+}
+
+test "a line for all time with both day fields gives way to tame ones, with their wrong minutes" {
+  answer = lines_for(the_1st_and_mondays(), "2027-01-01", "2027-03-31")
+  expect answer.lines.map(line => "{line}") == ["0 9 1,4-25/7 1 *", "0 9 * 2,3 1"]
+  expect answer.comment()
+    == "Before 2027-01-01 these lines last go wrong with a missed run at 2026-12-28 09:00, and "
+      + "after 2027-03-31 they first go wrong with a missed run at 2027-04-01 09:00."
+}
+
+// January 1 isn't a Monday until 2029, but a line for each would start the job twice then.
+test "a period is refused if its lines would have to meet outside it" {
+  expect latest_last(the_1st_and_mondays(), "2027-01-01", "2028-01-31") == "2028-01-02"
+  expect lines_for(the_1st_and_mondays(), "2027-01-01", "2028-01-02").wrong_after?.date
+    == date("2028-01-03")
+}
+
+test "a period that's refused either way gets the latest last date for one day field" {
+  schedule = the_1st_and_mondays().except(dates([date("2040-01-01")]))
+  expect schedule.cron_lines_for(date("2027-01-01"), date("2050-12-31")) fails PeriodRefusal(usual)
+    and usual.latest_last == date("2039-12-31")
+  expect latest_last(schedule, "2027-01-01", "2050-12-31") == "2028-01-02"
 }

@@ -2,10 +2,15 @@
 
 part of period
 
-proof fn reachable_samples_rule_out_a_clash(period: Period, samples: TimesByDate, rule: Rule) {
-  require period.is_sampled_by(samples, rule), are_reachable(samples)
+proof fn reachable_samples_rule_out_a_clash(
+  period: Period,
+  samples: TimesByDate,
+  rule: Rule,
+  fields: DayFields,
+) {
+  require period.is_sampled_by(samples, rule), can_be_fitted(samples, fields)
 
-  claim not period.has_clash(rule)
+  claim not period.has_clash(rule, fields)
 
   prove every clash: DayClash { not period.shows(clash, rule) } by {
     if period.shows(clash, rule) {
@@ -35,11 +40,11 @@ proof fn three_dates_clash(period: Period, rule: Rule, run: CronDate, at: Time) 
       and not rule.wants(date, at)
   }
 
-  claim period.has_clash(rule)
+  claim period.has_clash(rule, :both_day_fields)
 
   prove every fires_on: Date, skips_same_day: Date, skips_same_weekday: Date {
     if period.shows(DayClash { at, fires_on, skips_same_day, skips_same_weekday }, rule) {
-      period.has_clash(rule)
+      period.has_clash(rule, :both_day_fields)
     }
   }
 }
@@ -47,11 +52,11 @@ proof fn three_dates_clash(period: Period, rule: Rule, run: CronDate, at: Time) 
 proof fn an_unreachable_sample_is_a_clash(period: Period, samples: TimesByDate, rule: Rule) {
   require period.is_sampled_by(samples, rule)
 
-  claim are_reachable(samples) or period.has_clash(rule)
+  claim are_reachable(samples) or period.has_clash(rule, :both_day_fields)
 
   prove every date: CronDate, at: Time {
     if samples.get(date) is some(times) and times.has(at) and not is_reachable(samples, date, at) {
-      period.has_clash(rule)
+      period.has_clash(rule, :both_day_fields)
     }
   } by {
     three_dates_clash(period, rule, date, at)
@@ -63,10 +68,12 @@ proof fn a_contradiction_is_a_clash(before: Period, samples: TimesByDate, rule: 
   require samples.has(CronDate.of(date)), not is_as_expected(rule, samples, date)
 
   spec longer = Period { ..before, last: date }
-  claim longer.has_clash(rule)
+  claim longer.has_clash(rule, :both_day_fields)
 
   prove every at: Time {
-    if samples[CronDate.of(date)].has(at) != rule.wants(date, at) { longer.has_clash(rule) }
+    if samples[CronDate.of(date)].has(at) != rule.wants(date, at) {
+      longer.has_clash(rule, :both_day_fields)
+    }
   } by {
     three_dates_clash(longer, rule, CronDate.of(date), at)
   }

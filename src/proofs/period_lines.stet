@@ -2,12 +2,12 @@
 
 part of period_lines
 
-pub proof fn a_clash_rules_out(lines: [Line], rule: Rule, dates: Period) {
+pub proof fn a_clash_rules_out(lines: [Line], rule: Rule, dates: Period, fields: DayFields) {
   spec is_ever_wrong = any date: Date, at: Time {
     dates.has(date) and is_wrong_at(lines, rule, date, at)
   }
 
-  claim if dates.has_clash(rule) { is_ever_wrong }
+  claim if dates.has_clash(rule, fields) and fields.could_use(lines) { is_ever_wrong }
 
   prove every clash: DayClash {
     if dates.shows(clash, rule) { is_ever_wrong }
