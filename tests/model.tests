@@ -1,8 +1,8 @@
 // Compares the package with a plain model of a schedule, and reads its lines with another cron.
 
 import cronlines {
-  DayClash, DayOfMonth, Month, PeriodLines, PeriodRefusal, Refusal, Schedule, Time, Weekday,
-  WrongMinute, YearClash,
+  DayClash, DayFieldRefusal, DayFields, DayOfMonth, Line, Month, PeriodLines, PeriodRefusal,
+  Refusal, Schedule, Time, Weekday, WrongMinute, YearClash,
 }
 import time { Date }
 import zone
@@ -333,6 +333,37 @@ test "a rota by both gets exact lines or a true reason" (shifts: [Shift; 3], sta
   expect_right_answer(rota(shifts, by_weekday: true, by_day: true), start)
 }
 
+fn have_one_day_field(lines: [Line]) -> Bool {
+  lines.all(line => "{line}".words().list() is [_, _, "*", _, _] | [_, _, _, _, "*"])
+}
+
+fn expect_true_day_field_reason(wish: Wish, refusal: DayFieldRefusal) {
+  DayFieldRefusal { at, fires_on, skips_same_day, also_fires_on, skips_same_weekday } = refusal
+  expect wish.wants(fires_on, at) and not wish.wants(skips_same_day, at)
+  expect wish.wants(also_fires_on, at) and not wish.wants(skips_same_weekday, at)
+  expect skips_same_day.day == fires_on.day
+  expect skips_same_weekday.weekday() == also_fires_on.weekday()
+  for date in [fires_on, skips_same_day, also_fires_on, skips_same_weekday] {
+    expect date.month == fires_on.month and "{refusal}".contains(spelled(date))
+  }
+}
+
+test "with one day field, a schedule gets its usual lines or a true reason" (
+  drawn: Wish,
+  shifts: [Shift; 3],
+) {
+  wish = each(drawn, rota(shifts, by_weekday: true, by_day: true))
+  schedule = wish.schedule()
+  lines = schedule.cron_lines_with(:one_day_field) catch failure {
+    return match failure {
+      DayFieldRefusal(refusal) => expect_true_day_field_reason(wish, refusal)
+      Refusal(refusal) => expect_true_reason(wish, refusal)
+    }
+  }
+
+  expect have_one_day_field(lines) and lines == schedule.cron_lines()
+}
+
 fn run_count(crons: [zone.Cron], date: Date, now: Time) -> Int {
   utc = zone.Zone.new_utc()
   crons.count(cron => cron.fires_exactly_at(utc, midnight_for_zone(date) + 1m * minute_of(now)))
@@ -371,16 +402,17 @@ fn expect_right_until(
 }
 
 // Tries each date at the drawn time, the wrong minutes' times and the first times of some lines.
-fn expect_right_for_period(wish: Wish, answer: PeriodLines, drawn: Time) {
+fn expect_right_for_period(wish: Wish, answer: PeriodLines, drawn: Time, fields: DayFields) {
   texts = answer.lines.map(line => "{line}")
   crons = texts.map(text => zone.parse_cron(text))
-  fields = texts.map(text => hours_and_minutes(text))
+  times = texts.map(text => hours_and_minutes(text))
   expect_merged(texts)
-  expect fields.is_sorted()
+  expect times.is_sorted()
+  expect fields is :both_day_fields or have_one_day_field(answer.lines)
 
   var tried: List<Time> = [drawn]
   tried.extend([answer.wrong_before, answer.wrong_after].filter_map(wrong => wrong?.at))
-  for (hours, minutes) in fields.first_items(2) + fields.last_items(2) {
+  for (hours, minutes) in times.first_items(2) + times.last_items(2) {
     tried.push_unique(Time(hours[0], minutes[0]))
   }
 
@@ -395,7 +427,10 @@ fn expect_right_for_period(wish: Wish, answer: PeriodLines, drawn: Time) {
   expect_right_until(wish, crons, tried, answer.last, 1, answer.wrong_after)
 
   schedule = wish.schedule()
-  for_all_time = schedule.cron_lines() catch _ { return expect_tame(wish, crons, tried, period) }
+  for_all_time = schedule.cron_lines_with(fields) catch _ {
+    return expect_tame(wish, crons, tried, period)
+  }
+
   expect answer.lines == for_all_time
 }
 
@@ -411,15 +446,18 @@ fn expect_tame(wish: Wish, crons: [zone.Cron], tried: [Time], period: [Date]) {
 }
 
 // Says whether, in the period's last month, some run has both its day and its weekday skipped.
-fn is_impossible(wish: Wish, first: Date, last: Date) -> Bool {
+// With one day field, they can be those of two different runs.
+fn is_impossible(wish: Wish, first: Date, last: Date, fields: DayFields) -> Bool {
   dates = first.through(last).filter(date => date.month == last.month)
   all_times().any(now => {
     skipped = dates.filter(date => not wish.wants(date, now))
-    dates.any(
-      date => wish.wants(date, now)
-        and skipped.any(other => other.day == date.day)
-        and skipped.any(other => other.weekday() == date.weekday())
-    )
+    runs = dates.filter(date => wish.wants(date, now))
+    need_weekday = runs.filter(date => skipped.any(other => other.day == date.day))
+    need_day = runs.filter(date => skipped.any(other => other.weekday() == date.weekday()))
+    match fields {
+      :both_day_fields => need_day.any(date => need_weekday.has(date))
+      :one_day_field => not need_day.is_empty() and not need_weekday.is_empty()
+    }
   })
 }
 
@@ -427,7 +465,13 @@ fn is_impossible(wish: Wish, first: Date, last: Date) -> Bool {
 type Length = days(Offset) | years(YearCount)
 type YearCount = Int where 1 <= it <= 12
 
-fn expect_right_period_answer(wish: Wish, first: Date, length: Length, drawn: Time) {
+fn expect_right_period_answer(
+  wish: Wish,
+  first: Date,
+  length: Length,
+  drawn: Time,
+  fields: DayFields = :both_day_fields,
+) {
   day_count = match length {
     :days(count) => count
     :years(count) => count * 365 - 1
@@ -435,15 +479,20 @@ fn expect_right_period_answer(wish: Wish, first: Date, length: Length, drawn: Ti
 
   last = first.plus_days(day_count) else Date { year: 9999, month: 12, day: 31 }
   schedule = wish.schedule()
-  answer = schedule.cron_lines_for(first, last) catch PeriodRefusal(refusal) {
+  answer = schedule.cron_lines_for(first, last, fields) catch PeriodRefusal(refusal) {
     expect refusal.first == first and refusal.latest_last < last
     too_late = refusal.latest_last.plus_days(1) else panic("the last date is later")
-    expect first.months_until(too_late) >= 12 and is_impossible(wish, first, too_late)
-    return expect_right_for_period(wish, schedule.cron_lines_for(first, refusal.latest_last), drawn)
+    expect first.months_until(too_late) >= 12 and is_impossible(wish, first, too_late, fields)
+    shorter = schedule.cron_lines_for(first, refusal.latest_last, fields)
+    return expect_right_for_period(wish, shorter, drawn, fields)
   }
 
   expect answer.first == first and answer.last == last
-  expect_right_for_period(wish, answer, drawn)
+  expect_right_for_period(wish, answer, drawn, fields)
+  if fields is :one_day_field {
+    usual = schedule.cron_lines_for(first, last)
+    expect answer == usual or not have_one_day_field(usual.lines)
+  }
 }
 
 test "any period gets exact lines or the latest last date" (
@@ -470,4 +519,26 @@ test "a rota with holidays and a freeze gets exact lines or the latest last date
 
   wish = Wish.except(rota(shifts, by_weekday: true, by_day: true), days_off)
   expect_right_period_answer(wish, Day.near(first).date(), length, drawn)
+}
+
+test "with one day field, any period gets exact lines or the latest last date" (
+  wish: Wish,
+  first: Day,
+  length: Length,
+  drawn: Time,
+) {
+  expect_right_period_answer(wish, first.date(), length, drawn, :one_day_field)
+}
+
+test "with one day field, a rota with holidays gets exact lines or the latest last date" (
+  shifts: [Shift; 3],
+  by_day: Bool,
+  holidays: List<Offset>,
+  first: Offset,
+  length: Length,
+  drawn: Time,
+) {
+  days_off = Wish.dates(holidays.map(offset => Day.near(offset)))
+  wish = Wish.except(rota(shifts, by_weekday: true, by_day), days_off)
+  expect_right_period_answer(wish, Day.near(first).date(), length, drawn, :one_day_field)
 }

@@ -1,8 +1,8 @@
 // A schedule should get few lines. src/merge.tests compares small cases with the fewest possible.
 
 import cronlines {
-  DayOfMonth, Hour, Minute, Month, Schedule, Time, Weekday, at, between, dates, days, months,
-  weekdays,
+  DayFields, DayOfMonth, Hour, Minute, Month, Schedule, Time, Weekday, at, between, dates, days,
+  months, weekdays,
 }
 import random
 import ./helpers { date, texts }
@@ -33,13 +33,21 @@ test "whatever one line can say gets one line" (
 
   expect schedule.cron_lines().size <= 1
   expect lines_for_period(schedule, offset, length) <= 1
+  if listed_days.is_empty() or listed_weekdays.is_empty() {
+    expect lines_for_period(schedule, offset, length, :one_day_field) <= 1
+  }
 }
 
 // A date that's long past takes away the lines for all time, so that some have to be fitted.
-fn lines_for_period(schedule: Schedule, offset: DayCount, length: DayCount) -> Int {
+fn lines_for_period(
+  schedule: Schedule,
+  offset: DayCount,
+  length: DayCount,
+  fields: DayFields = :both_day_fields,
+) -> Int {
   first = date("2027-01-01").plus_days(offset) else panic("the calendar goes on")
   last = first.plus_days(length) else panic("the calendar goes on")
-  schedule.plus(dates([date("2020-01-01")])).cron_lines_for(first, last).lines.size
+  schedule.plus(dates([date("2020-01-01")])).cron_lines_for(first, last, fields).lines.size
 }
 
 test "lines are regrouped again while that saves any" {
@@ -87,4 +95,26 @@ test "twenty rotas get no more lines for a period than they used to" {
   }
 
   expect total <= 573
+}
+
+// And so is this one.
+test "with one day field, those rotas get no more lines than they used to" {
+  set_time_limit(120s)
+
+  var rng = random.new(1), total = 0
+  for _ in 0..20 {
+    total += lines_for_period(rota(edit rng), rng.below(365), rng.below(500), :one_day_field)
+  }
+
+  expect total <= 552
+}
+
+test "with one day field, workdays get a line for each month with a holiday, and one more" (
+  offsets: List<DayCount>,
+) {
+  year = date("2027-01-01").through(date("2027-12-31"))
+  holidays = offsets.map(offset => year[offset % year.size])
+  schedule = at([Time(9)]).during(weekdays(cronlines.workdays)).except(dates(holidays))
+  answer = schedule.cron_lines_for(year[0], year[364], :one_day_field)
+  expect answer.lines.size <= min(Set.of(holidays.map(holiday => holiday.month)).size + 1, 12)
 }
