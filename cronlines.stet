@@ -281,6 +281,21 @@ pub spec fn Schedule.is_refused_for(self, reason: Refusal) -> Bool {
   refusal.is_true(reason, @rule)
 }
 
+// Says whether the dates in a refusal show that neither day field can do by itself.
+pub spec fn Schedule.needs_both_day_fields(self, reason: DayFieldRefusal) -> Bool {
+  day_fields.is_true(reason, @rule)
+}
+
+pub proof fn Schedule.a_need_for_both_rules_out(self, lines: [Line], reason: DayFieldRefusal) {
+  require @needs_both_day_fields(reason), DayFields.one_day_field.could_use(lines)
+
+  claim any date: Date, now: Time {
+    (any each in lines { each.fires_at(date, now) }) != @wants(date, now)
+  }
+
+  day_fields.a_true_reason_rules_out(lines, @rule, reason)
+}
+
 // Says whether the schedule was built with an interval of this many minutes, which it may be
 // refused for.
 pub spec fn Schedule.has_drifting_interval(self, minutes: Int) -> Bool {
@@ -351,6 +366,10 @@ pub fn Schedule.cron_lines(self) -> List<Line> fails Refusal {
     }
   }
 
+  claim if succeeds {
+    every each in result { day_fields.needs_its_day_fields(each) }
+  }
+
   claim if fails reason { @is_refused_for(reason) }
   claim if fails :interval_drifts(interval, _) { @has_drifting_interval(interval / 1m) }
 
@@ -370,11 +389,23 @@ pub fn Schedule.cron_lines(self) -> List<Line> fails Refusal {
 // This isn't a parameter of `cron_lines`, whose callers would all have to handle one more failure.
 pub fn Schedule.cron_lines_with(self, fields: DayFields) -> List<Line>
     fails Refusal | DayFieldRefusal {
+  claim succeeds == (@cron_lines() returns usual and fields.allows(usual))
+  claim if succeeds { @cron_lines() returns usual and result == usual }
+  claim if fails Refusal(reason) { @cron_lines() fails usual and reason == usual }
+  claim if fails DayFieldRefusal(reason) {
+    fields is :one_day_field and @needs_both_day_fields(reason)
+  }
+
+  claim never panics
+  claim terminates
+
   if fields is :both_day_fields { return @cron_lines() }
 
   lines = @cron_lines() catch :needs_both_day_fields(clash) { fail refusal_for_clash(clash) }
   if lines.first_where(each => each.restricts_both_day_fields()) is some(found) {
-    fail refusal_for_line(found)
+    reason = refusal_for_line(found)
+    proof day_fields.no_other_line_fills_the_gap(lines, found, reason)
+    fail reason
   }
 
   lines
@@ -395,6 +426,7 @@ pub fn Schedule.cron_lines_for(
     result.first == first and result.last == last and @is_kept_by(result)
   }
 
+  claim if succeeds { fields.allows(result.lines) }
   claim if succeeds {
     if @cron_lines_with(fields) returns lines { result.lines == lines } else { @is_tame(result) }
   }
@@ -416,7 +448,10 @@ pub fn Schedule.cron_lines_for(
     // The option doesn't change lines that already keep to it.
     if fields is :one_day_field {
       usual = fitted_lines(@rule, first, last, :both_day_fields) catch _ { none }
-      if usual is some(answer) and fields.allows(answer.lines) { return answer }
+      if usual is some(answer) and fields.allows(answer.lines) {
+        proof period_lines.true_lines_rule_out_a_clash(answer, @rule, fields)
+        return answer
+      }
     }
 
     return fitted_lines(@rule, first, last, fields)

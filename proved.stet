@@ -1,7 +1,10 @@
 // This file is only here for its proofs, and the package's users can't import it.
 
 import time { Date }
-import ./cronlines { DayOfMonth, Line, Month, PeriodRefusal, Refusal, Schedule, Time, Weekday }
+import ./cronlines {
+  DayFieldRefusal, DayFields, DayOfMonth, Line, Month, PeriodRefusal, Refusal, Schedule, Time,
+  Weekday,
+}
 import ./src/crontab
 import ./src/cycle { minute_number }
 import ./src/meaning
@@ -87,17 +90,67 @@ pub proof fn a_refusal_gives_the_latest_last_date(
   first: Date,
   last: Date,
   other: Date,
+  fields: DayFields,
 ) {
-  claim if schedule.cron_lines_for(first, last) fails PeriodRefusal(reason) {
-    (schedule.cron_lines_for(first, other) fails _) == not (first <= other <= reason.latest_last)
+  claim if schedule.cron_lines_for(first, last, fields) fails PeriodRefusal(reason) {
+    (schedule.cron_lines_for(first, other, fields) fails _)
+      == not (first <= other <= reason.latest_last)
   }
 }
 
-pub proof fn a_year_or_less_gets_lines(schedule: Schedule, first: Date, last: Date) {
+pub proof fn a_year_or_less_gets_lines(
+  schedule: Schedule,
+  first: Date,
+  last: Date,
+  fields: DayFields,
+) {
   require first <= last,
     (last.year, last.month, last.day) < (first.year + 1, first.month, first.day)
 
-  claim not (schedule.cron_lines_for(first, last) fails _)
+  claim not (schedule.cron_lines_for(first, last, fields) fails _)
+}
+
+// Says whether the lines are no use to someone whose scheduler takes only one day field.
+spec fn are_unusable(lines: [Line]) -> Bool {
+  (any line in lines { line.restricts_both_day_fields() })
+    or any date: Date, now: Time { lines.count(line => line.fires_at(date, now)) > 1 }
+}
+
+pub proof fn no_lines_with_one_day_field_fit_a_refused_schedule(schedule: Schedule, lines: [Line]) {
+  require not are_unusable(lines)
+
+  claim if schedule.cron_lines_with(:one_day_field) fails _ {
+    any date: Date, now: Time { is_wrong_at(lines, schedule, date, now) }
+  }
+
+  no_lines_fit_a_refused_schedule(schedule, lines)
+  if schedule.cron_lines_with(:one_day_field) fails DayFieldRefusal(reason) {
+    schedule.a_need_for_both_rules_out(lines, reason)
+  }
+}
+
+pub proof fn no_lines_with_one_day_field_fit_a_refused_period(
+  schedule: Schedule,
+  first: Date,
+  last: Date,
+  lines: [Line],
+) {
+  require not are_unusable(lines)
+
+  claim if schedule.cron_lines_for(first, last, :one_day_field) fails PeriodRefusal(_) {
+    any date: Date, now: Time {
+      first <= date <= last and is_wrong_at(lines, schedule, date, now)
+    }
+  }
+
+  schedule.a_clash_rules_out_with(:one_day_field, lines, first, last)
+}
+
+pub proof fn one_day_field_keeps_lines_that_suit_it(schedule: Schedule, first: Date, last: Date) {
+  claim if schedule.cron_lines_for(first, last) returns usual
+      and (every line in usual.lines { not line.restricts_both_day_fields() }) {
+    schedule.cron_lines_for(first, last, :one_day_field) returns answer and answer == usual
+  }
 }
 
 pub proof fn every_starts_from_midnight_on_a_monday(interval: Duration, date: Date, now: Time) {

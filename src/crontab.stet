@@ -32,6 +32,12 @@ pub spec fn runs_at(line: [u8], date: Date, at: Time) -> Bool {
     }
 }
 
+// Says whether the text has `*` in at least one of its day fields.
+pub spec fn has_a_star_day_field(line: [u8]) -> Bool {
+  fields = line.parts(' ')
+  fields.size == 5 and (fields[2] == "*" or fields[4] == "*")
+}
+
 // A field is `*`, or `*/n` with an n that divides it evenly, or a list of items.
 pub spec fn is_field(field: [u8], low: Int, high: Int) -> Bool {
   field == "*"

@@ -3,9 +3,13 @@
 // Every day of a month falls on every weekday in some year. So a line for days of the month and a
 // line for weekdays can't share a time in a month, or the job would start twice when they met.
 
+part proofs/day_fields
+
 import time { Date }
-import ./calendar { CronDate, Time, longest }
+import ./audit { firings }
+import ./calendar { CronDate, DayOfMonth, Time, longest }
 import ./line { Line }
+import ./period_lines { is_wrong_at }
 import ./refusal { DayClash, named }
 import ./rule { Rule }
 import ./values { Value, Values }
@@ -14,6 +18,9 @@ import ./values { Value, Values }
 pub type DayFields = both_day_fields | one_day_field
 
 pub fn DayFields.allows(self, lines: [Line]) -> Bool {
+  claim result
+    == (self is :both_day_fields or every line in lines { not line.restricts_both_day_fields() })
+
   self is :both_day_fields or lines.all(line => not line.restricts_both_day_fields())
 }
 
@@ -72,6 +79,12 @@ pub fn refusal_for_clash(clash: DayClash) -> DayFieldRefusal {
 // Returns the refusal for a schedule that has this among its lines for all time. It gives a date
 // that the line skips, and the two that the line reaches if just the weekday or the day is changed.
 pub fn refusal_for_line(line: Line) -> DayFieldRefusal {
+  proved require line.restricts_both_day_fields(), needs_its_day_fields(line)
+
+  claim is_true_of_line(result, line)
+  claim never panics
+  claim terminates
+
   day = lowest(line.days)
   dates = CronDate.all()
   skipped = dates.first_where(
@@ -91,6 +104,8 @@ pub fn refusal_for_line(line: Line) -> DayFieldRefusal {
 
 fn lowest(field: Values) -> Value {
   proved require not field.is_empty()
+
+  claim never panics
 
   field.first() else panic("a field lists some value")
 }

@@ -3,10 +3,10 @@
 part proofs/fit
 
 import ./calendar { CronDate, MonthNumber, Time, WeekdayNumber, minutes_per_day }
-import ./day_fields { DayFields }
+import ./day_fields { DayFields, is_crossing }
 import ./merge { are_apart, are_tidy }
 import ./needs { Needs }
-import ./period { are_reachable, can_be_fitted }
+import ./period { are_reachable, can_be_fitted, one_field_reaches }
 import ./product { Days, Product, holders }
 import ./search { TimesByDate }
 import ./split
@@ -28,6 +28,14 @@ pub fn products(samples: TimesByDate, fields: DayFields) -> List<Product> {
 
   claim every date: CronDate, at: Time {
     if holders(result, date, at) > 0 { has_run_in(samples, date.month, at) }
+  }
+
+  claim if fields is :one_day_field {
+    every date: CronDate, a: CronDate, b: CronDate, at: Time {
+      if is_crossing(date, a, b) and holders(result, a, at) > 0 and holders(result, b, at) > 0 {
+        holders(result, date, at) > 0
+      }
+    }
   }
 
   // With `List.filled_by` here, no lemma could call `cron_lines_for`.
@@ -56,8 +64,14 @@ fn days_by_month(samples: TimesByDate, at: Time, fields: DayFields) -> [Days; 13
 
   claim every date, times in samples { result[date.month].has(date) == times.has(at) }
   claim every month, days in result { days == Days {} or has_run_in(samples, month, at) }
+  claim every days in result { fields is :both_day_fields or not days.uses_both_fields() }
 
   var by_month = needs_by_month(samples, at)
+  prove every month in 0..13 {
+    fields is :both_day_fields or by_month[month].can_be_met_by_one_field()
+  } by {
+    one_field_meets_the_needs(by_month[month], samples, month, at)
+  }
 
   // Two day fields can join months by coincidence, which would keep them out of a larger pool.
   spec own = by_month
@@ -67,6 +81,7 @@ fn days_by_month(samples: TimesByDate, at: Time, fields: DayFields) -> [Days; 13
     for month in 2..13 {
       for earlier in 1..month {
         invariant can_stand_for(by_month, own)
+        invariant fields is :both_day_fields or use_one_field(by_month)
 
         pool(edit by_month, earlier, month, allows_both_fields)
       }
@@ -88,6 +103,7 @@ fn pool(
   allows_both_fields: Bool,
 ) {
   claim can_stand_for(by_month, old by_month)
+  claim if use_one_field(old by_month) and not allows_both_fields { use_one_field(by_month) }
 
   a = by_month[one]
   b = by_month[other]
@@ -97,8 +113,7 @@ fn pool(
 
   pooled = a.union(b)
   days = pooled.days()
-  uses_both_fields = not days.of_month.is_empty() and not days.of_week.is_empty()
-  if not pooled.allows(days) or (uses_both_fields and not allows_both_fields) { return }
+  if not pooled.allows(days) or (days.uses_both_fields() and not allows_both_fields) { return }
 
   for edit needs in by_month {
     if needs == a or needs == b { needs = pooled }
@@ -115,6 +130,8 @@ fn needs_by_month(samples: TimesByDate, at: Time) -> [Needs; 13] {
   claim every month, needs in result {
     needs.can_be_met() and (has_run_in(samples, month, at) or not needs.has_runs())
   }
+
+  claim every month, needs in result { comes_from(needs, samples, month, at) }
 
   var by_month = [Needs {}; 13]
   for date, times in samples {

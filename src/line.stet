@@ -26,6 +26,7 @@ pub Line is Equal
 pub Line is Shown {
   fn text(self) -> Text {
     claim crontab.is_portable(result)
+    claim crontab.has_a_star_day_field(result) == not @restricts_both_day_fields()
     claim every date: Date, at: Time { crontab.runs_at(result, date, at) == @fires_at(date, at) }
 
     fields = [

@@ -20,6 +20,16 @@ pub spec fn Needs.can_be_met(self) -> Bool {
   }
 }
 
+// Says whether all the runs can be reached by their weekdays, or all by their days of the month.
+pub spec fn Needs.can_be_met_by_one_field(self) -> Bool {
+  (every weekday: WeekdayNumber, day: Value {
+    not (@runs[weekday].has(day) and @barred.of_week.has(weekday))
+  })
+    or every weekday: WeekdayNumber, day: Value {
+      not (@runs[weekday].has(day) and @barred.of_month.has(day))
+    }
+}
+
 // Says whether these needs ask for all that the others do.
 pub spec fn Needs.includes(self, other: Needs) -> Bool {
   every date: CronDate {
@@ -78,6 +88,7 @@ pub fn Needs.days(self) -> Days {
   }
 
   claim if @can_be_met() { @allows(result) }
+  claim if @can_be_met_by_one_field() { not result.uses_both_fields() }
   claim @has_runs() or result == Days {}
 
   by_day = @days_without(Values.range(0, 6))

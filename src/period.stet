@@ -132,6 +132,7 @@ fn add_sample(edit samples: TimesByDate, rule: Rule, fields: DayFields, so_far: 
   proof an_unreachable_sample_is_a_clash(longer, samples, rule)
   if not can_reach_month(samples, date.month) { fail too_long }
 
+  proof samples_show_a_need_for_both_fields(longer, samples, rule, date.month)
   if fields is :one_day_field and not one_field_can_reach_month(samples, date.month) {
     fail too_long
   }
@@ -213,6 +214,14 @@ fn unreachable_times(
   month: MonthNumber,
   field: pure fn(CronDate) -> DayValue,
 ) -> Times {
+  claim every at: Time {
+    result.has(at) == any date, times in samples {
+      date.month == month and times.has(at) and any other, its_times in samples {
+        other.month == month and field(other) == field(date) and not its_times.has(at)
+      }
+    }
+  }
+
   reachable = shared_times(samples, month, field)
   var unreachable = Times {}
   for date, times in samples {

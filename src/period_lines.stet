@@ -5,7 +5,7 @@ part proofs/period_lines
 import time { Date }
 import ./audit { firings }
 import ./calendar { CronDate, Time }
-import ./day_fields { DayFields }
+import ./day_fields { DayFieldRefusal, DayFields }
 import ./fit
 import ./line { Line }
 import ./meaning { is_earlier }
@@ -106,6 +106,7 @@ pub fn fitted_lines(rule: Rule, first: Date, last: Date, fields: DayFields) -> P
       and result.last == last
       and is_true(result, rule)
       and is_tame(result, rule)
+      and fields.allows(result.lines)
   }
 
   claim if succeeds { not Period { first, last }.has_clash(rule, fields) }
@@ -125,6 +126,12 @@ pub fn fitted_lines(rule: Rule, first: Date, last: Date, fields: DayFields) -> P
         first <= wanted <= last and wanted.month == month and rule.wants(wanted, at)
       }
     }
+  }
+
+  prove every line in lines {
+    if fields is :one_day_field { not line.restricts_both_day_fields() }
+  } by {
+    day_fields.lines_with_no_gap_have_one_field(lines, line)
   }
 
   wrong_before = nearest_wrong_minute(rule, lines, :before, first)

@@ -4,6 +4,7 @@ part proofs/product
 
 import ./audit { firings }
 import ./calendar { CronDate, DayOfMonth, MonthNumber, Time, longest }
+import ./day_fields { is_gap, needs_its_day_fields }
 import ./field { Field }
 import ./line { Line }
 import ./values { Values }
@@ -18,6 +19,8 @@ pub const every_day = Days { of_month: Field.day.all_values() }
 pub spec fn Days.has(self, date: CronDate) -> Bool {
   @of_month.has(date.day) or @of_week.has(date.weekday)
 }
+
+pub fn Days.uses_both_fields(self) -> Bool { not @of_month.is_empty() and not @of_week.is_empty() }
 
 // Says whether there are some days, spelled as `within` does it for a month of this length.
 pub spec fn Days.is_tidy(self, length: DayOfMonth) -> Bool {
@@ -187,6 +190,7 @@ pub fn Product.line(self) -> Line {
     (result.matches_date(date) and result.matches_time(at)) == @has(date, at)
   }
 
+  claim needs_its_day_fields(result)
   claim never panics
   claim terminates
 
@@ -199,19 +203,23 @@ pub fn Product.line(self) -> Line {
     prove all_months[date.month - 1] == date.month
   }
 
-  Line {
+  line = Line {
     minutes: @minutes,
     hours: @hours,
     days: if @days.of_month.is_empty() { Field.day.all_values() } else { @days.of_month },
     months: if in_every_month { Field.month.all_values() } else { @months },
     weekdays: if @days.of_week.is_empty() { Field.weekday.all_values() } else { @days.of_week },
   }
+
+  proof a_tidy_product_leaves_a_gap(self, line)
+  line
 }
 
 pub fn lines_of(products: [Product]) -> List<Line> {
   proved require every product in products { product.is_tidy() }
 
   claim every date: CronDate, at: Time { firings(result, date, at) == holders(products, date, at) }
+  claim every line in result { needs_its_day_fields(line) }
 
   products.map(product => product.line())
 }

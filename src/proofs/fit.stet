@@ -37,3 +37,13 @@ spec fn can_stand_for(pooled: [Needs; 13], own: [Needs; 13]) -> Bool {
         and pooled[month].allows(pooled[month].days()))
   }
 }
+
+spec fn use_one_field(by_month: [Needs; 13]) -> Bool {
+  every month in 0..13 { not by_month[month].days().uses_both_fields() }
+}
+
+proof fn one_field_meets_the_needs(needs: Needs, samples: TimesByDate, month: Int, at: Time) {
+  require comes_from(needs, samples, month, at)
+
+  claim if one_field_reaches(samples, month, at) { needs.can_be_met_by_one_field() }
+}

@@ -19,6 +19,18 @@ proof fn reachable_samples_rule_out_a_clash(
       prove is_as_expected(rule, samples, clash.skips_same_weekday)
     }
   }
+
+  prove every reason: DayFieldRefusal {
+    fields is :both_day_fields or not period.shows_need(reason, rule)
+  } by {
+    if period.shows_need(reason, rule) {
+      prove is_as_expected(rule, samples, reason.fires_on)
+      prove is_as_expected(rule, samples, reason.skips_same_day)
+      prove is_as_expected(rule, samples, reason.also_fires_on)
+      prove is_as_expected(rule, samples, reason.skips_same_weekday)
+      prove not one_field_reaches(samples, reason.fires_on.month, reason.at)
+    }
+  }
 }
 
 proof fn three_dates_clash(period: Period, rule: Rule, run: CronDate, at: Time) {
@@ -76,5 +88,71 @@ proof fn a_contradiction_is_a_clash(before: Period, samples: TimesByDate, rule: 
     }
   } by {
     three_dates_clash(longer, rule, CronDate.of(date), at)
+  }
+}
+
+proof fn samples_show_a_need_for_both_fields(
+  period: Period,
+  samples: TimesByDate,
+  rule: Rule,
+  month: MonthNumber,
+) {
+  require period.is_sampled_by(samples, rule)
+
+  claim every at: Time {
+    one_field_reaches(samples, month, at) or period.needs_both_fields(rule)
+  }
+
+  prove every a: CronDate, b: CronDate, at: Time {
+    if a.month == b.month
+        and samples.get(a) is some(times)
+        and times.has(at)
+        and not day_reaches(samples, a, at)
+        and samples.get(b) is some(others)
+        and others.has(at)
+        and not weekday_reaches(samples, b, at) {
+      period.needs_both_fields(rule)
+    }
+  } by {
+    four_dates_need_both_fields(period, rule, a, b, at)
+  }
+}
+
+proof fn four_dates_need_both_fields(
+  period: Period,
+  rule: Rule,
+  a: CronDate,
+  b: CronDate,
+  at: Time,
+) {
+  require a.month == b.month
+  require any date: Date {
+    period.has(date) and CronDate.of(date) == a and rule.wants(date, at)
+  }
+
+  require any date: Date {
+    period.has(date) and CronDate.of(date) == b and rule.wants(date, at)
+  }
+
+  require any date: Date {
+    period.has(date) and date.month == a.month and date.day == a.day and not rule.wants(date, at)
+  }
+
+  require any date: Date {
+    period.has(date)
+      and date.month == b.month
+      and CronDate.of(date).weekday == b.weekday
+      and not rule.wants(date, at)
+  }
+
+  claim period.needs_both_fields(rule)
+
+  prove every fires_on: Date, skips_same_day: Date, also_fires_on: Date, skips_same_weekday: Date {
+    if period.shows_need(
+      DayFieldRefusal { at, fires_on, skips_same_day, also_fires_on, skips_same_weekday },
+      rule,
+    ) {
+      period.needs_both_fields(rule)
+    }
   }
 }

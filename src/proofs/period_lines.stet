@@ -17,8 +17,31 @@ pub proof fn a_clash_rules_out(lines: [Line], rule: Rule, dates: Period, fields:
       or is_wrong_at(lines, rule, clash.skips_same_day, clash.at)
       or is_wrong_at(lines, rule, clash.skips_same_weekday, clash.at)
   }
+
+  prove every reason: DayFieldRefusal {
+    if dates.shows_need(reason, rule) and DayFields.one_day_field.could_use(lines) { is_ever_wrong }
+  } by {
+    day_fields.a_true_reason_rules_out(lines, rule, reason)
+  }
 }
 
 pub spec fn is_wrong_at(lines: [Line], rule: Rule, date: Date, at: Time) -> Bool {
   (any line in lines { line.fires_at(date, at) }) != rule.wants(date, at)
+}
+
+pub proof fn true_lines_rule_out_a_clash(answer: PeriodLines, rule: Rule, fields: DayFields) {
+  require is_true(answer, rule), fields.allows(answer.lines)
+
+  spec dates = Period { first: answer.first, last: answer.last }
+  claim not dates.has_clash(rule, fields)
+
+  prove every date: Date, at: Time { run_count(answer.lines, date, at) <= 1 }
+  prove fields.could_use(answer.lines)
+  prove every date: Date, at: Time {
+    if dates.has(date) { not is_wrong_at(answer.lines, rule, date, at) }
+  } by {
+    prove run_count(answer.lines, date, at) == Int(rule.wants(date, at))
+  }
+
+  a_clash_rules_out(answer.lines, rule, dates, fields)
 }

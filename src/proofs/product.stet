@@ -56,3 +56,30 @@ pub proof fn tidy_products_unite(a: Product, b: Product) {
 
   union_is_tidy(a, b)
 }
+
+// In its longest month, a product with both day fields leaves out some day and some weekday.
+proof fn a_tidy_product_leaves_a_gap(product: Product, line: Line) {
+  require product.is_tidy()
+
+  spec has_both = product.days.uses_both_fields()
+    and line.days == product.days.of_month
+    and line.weekdays == product.days.of_week
+    and (line.months == product.months or line.months == Field.month.all_values())
+
+  claim if has_both { needs_its_day_fields(line) }
+
+  if has_both {
+    length = longest_of(product.months)
+    listed = line.days.unshared(Values {})
+    day = line.days.unshared(Values.range(1, length))
+    weekday = line.weekdays.unshared(Field.weekday.all_values())
+    prove 1 <= listed <= length and line.days.has(listed)
+    prove 1 <= day <= length and not line.days.has(day)
+    prove 0 <= weekday <= 6 and not line.weekdays.has(weekday)
+    prove every month: MonthNumber {
+      if product.months.has(month) and longest(month) == length { needs_its_day_fields(line) }
+    } by {
+      prove is_gap(line, CronDate { month, day, weekday }, listed)
+    }
+  }
+}

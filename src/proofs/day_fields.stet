@@ -1,0 +1,85 @@
+// Why lines that never fire together only have one with both day fields if no single field will do.
+
+part of day_fields
+
+// Says whether a line with both day fields has a month in which it skips a date, and which has one
+// of its days. `0 9 31 4 1` and `0 9 1-30 4 1` don't.
+pub spec fn needs_its_day_fields(line: Line) -> Bool {
+  not line.restricts_both_day_fields()
+    or any skipped: CronDate, day: DayOfMonth { is_gap(line, skipped, day) }
+}
+
+pub spec fn is_gap(line: Line, skipped: CronDate, day: Int) -> Bool {
+  line.months.has(skipped.month)
+    and not line.matches_date(skipped)
+    and line.days.has(day)
+    and day <= longest(skipped.month)
+}
+
+// Says whether a date has the day of one and the weekday of another, all in the same month.
+pub spec fn is_crossing(date: CronDate, same_day: CronDate, same_weekday: CronDate) -> Bool {
+  same_day.month == date.month == same_weekday.month
+    and same_day.day == date.day
+    and same_weekday.weekday == date.weekday
+}
+
+// Says whether the line fires on two of the reason's dates, and skips their crossing.
+pub spec fn is_true_of_line(reason: DayFieldRefusal, line: Line) -> Bool {
+  DayFieldRefusal { at, fires_on, skips_same_day, also_fires_on, skips_same_weekday } = reason
+  skips_same_day == skips_same_weekday
+    and is_crossing(CronDate.of(skips_same_day), CronDate.of(fires_on), CronDate.of(also_fires_on))
+    and line.fires_at(fires_on, at)
+    and line.fires_at(also_fires_on, at)
+    and not line.fires_at(skips_same_day, at)
+}
+
+// Another line could only reach the skipped date by its day or its weekday, and then it would meet
+// this one.
+pub proof fn no_other_line_fills_the_gap(lines: [Line], line: Line, reason: DayFieldRefusal) {
+  require lines.has(line), is_true_of_line(reason, line)
+  require lines.count(each => each.fires_at(reason.fires_on, reason.at)) <= 1
+  require lines.count(each => each.fires_at(reason.also_fires_on, reason.at)) <= 1
+
+  claim lines.count(each => each.fires_at(reason.fires_on, reason.at)) == 1
+  claim lines.count(each => each.fires_at(reason.also_fires_on, reason.at)) == 1
+  claim lines.count(each => each.fires_at(reason.skips_same_day, reason.at)) == 0
+}
+
+// One run needs a line for weekdays and the other a line for days of the month, and those meet.
+pub proof fn a_true_reason_rules_out(lines: [Line], rule: Rule, reason: DayFieldRefusal) {
+  require is_true(reason, rule), DayFields.one_day_field.could_use(lines)
+
+  claim is_wrong_at(lines, rule, reason.fires_on, reason.at)
+    or is_wrong_at(lines, rule, reason.skips_same_day, reason.at)
+    or is_wrong_at(lines, rule, reason.also_fires_on, reason.at)
+    or is_wrong_at(lines, rule, reason.skips_same_weekday, reason.at)
+
+  weekday = CronDate.of(reason.fires_on).weekday
+  meeting = CronDate { ..CronDate.of(reason.also_fires_on), weekday }.example()
+  prove lines.count(line => line.fires_at(meeting, reason.at)) <= 1
+}
+
+// Says whether the lines fire at the crossing of any two dates on which they fire at the same time.
+pub spec fn fill_every_crossing(lines: [Line]) -> Bool {
+  every date: CronDate, a: CronDate, b: CronDate, at: Time {
+    if is_crossing(date, a, b) and firings(lines, a, at) > 0 and firings(lines, b, at) > 0 {
+      firings(lines, date, at) > 0
+    }
+  }
+}
+
+// This is why merging needn't know of the option.
+pub proof fn lines_with_no_gap_have_one_field(lines: [Line], line: Line) {
+  require lines.has(line), needs_its_day_fields(line), fill_every_crossing(lines)
+  require every date: Date, at: Time { lines.count(each => each.fires_at(date, at)) <= 1 }
+
+  claim not line.restricts_both_day_fields()
+
+  prove every date: Date, at: Time {
+    lines.count(each => each.fires_at(date, at)) == firings(lines, CronDate.of(date), at)
+  }
+
+  if line.restricts_both_day_fields() {
+    no_other_line_fills_the_gap(lines, line, refusal_for_line(line))
+  }
+}
