@@ -93,6 +93,7 @@ pub fn Period.samples(self, rule: Rule, fields: DayFields) -> TimesByDate fails 
     invariant can_be_fitted(samples, fields)
     decreases time.epoch_day(@last) - time.epoch_day(latest)
 
+    // A later date has a later number, which is why the loop ends.
     proof time.epoch_day_is_monotonic(latest, date)
     add_sample(edit samples, rule, fields, Period { first: @first, last: day_before(date) }, date)
     latest = date

@@ -35,12 +35,8 @@ pub proof fn true_lines_rule_out_a_clash(answer: PeriodLines, rule: Rule, fields
   spec dates = Period { first: answer.first, last: answer.last }
   claim not dates.has_clash(rule, fields)
 
-  prove every date: Date, at: Time { run_count(answer.lines, date, at) <= 1 }
-  prove fields.could_use(answer.lines)
   prove every date: Date, at: Time {
     if dates.has(date) { not is_wrong_at(answer.lines, rule, date, at) }
-  } by {
-    prove run_count(answer.lines, date, at) == Int(rule.wants(date, at))
   }
 
   a_clash_rules_out(answer.lines, rule, dates, fields)
