@@ -2,6 +2,7 @@
 
 part proofs/fit
 
+import hint
 import ./calendar { CronDate, MonthNumber, Time, WeekdayNumber, minutes_per_day }
 import ./day_fields { DayFields, is_crossing }
 import ./merge { are_apart, are_tidy }
@@ -132,6 +133,9 @@ fn needs_by_month(samples: TimesByDate, at: Time) -> [Needs; 13] {
   }
 
   claim every month, needs in result { comes_from(needs, samples, month, at) }
+
+  // Once it's inlined, the loop can end up copying the whole array on each pass.
+  hint.no_inline()
 
   var by_month = [Needs {}; 13]
   for date, times in samples {
