@@ -88,9 +88,44 @@ A schedule that has lines for all time gets those, whatever the period. Otherwis
 
 A year or less always works. If no lines at all are exact over a longer period, the call fails with a `PeriodRefusal`. That prints as a sentence, and its `latest_last` is the latest last date that works with the same first date.
 
+## One day field on a line
+Some schedulers reject a line that restricts both the day of the month and the day of the week, or read it differently. With `:one_day_field`, every line has `*` in at least one of the two.
+
+| For | Call |
+|-|-|
+| All time | `schedule.cron_lines_with(:one_day_field)` |
+| A period | `schedule.cron_lines_for(first, last, :one_day_field)` |
+
+The option is a `DayFields`, whose other case, `:both_day_fields`, is the same as giving none.
+
+```stet
+import local/cronlines { Time, at, days, weekdays }
+import time { Date }
+
+fn main() {
+  first = Date { year: 2027, month: 1, day: 1 }
+  last = Date { year: 2027, month: 3, day: 31 }
+  schedule = at([Time(9)]).during(days([1]).plus(weekdays([:monday])))  // Usually `0 9 1 * 1`.
+  answer = schedule.cron_lines_for(first, last, :one_day_field)
+  Console.print("# {answer.comment()}")
+  for line in answer.lines { Console.print("{line} send-report") }
+}
+```
+```
+# Before 2027-01-01 these lines last go wrong with a missed run at 2026-12-28 09:00, and after 2027-03-31 they first go wrong with a missed run at 2027-04-01 09:00.
+0 9 1,4-25/7 1 * send-report
+0 9 * 2,3 1 send-report
+```
+
+If none of your usual lines restricts both fields, you get those same lines. Otherwise a period may get some more, and the wrong minutes are those of the lines that you're given. A year or less still always works.
+
+The option can get a schedule refused for all time, or for a longer period. You're never given a line for days of the month and another for weekdays at the same time in the same month, since your job would start twice in a year when they meet. So the schedule above has no lines for all time, and from 2027-01-01 its `latest_last` is 2028-01-02.
+
+Where the day fields are the problem, `cron_lines_with(:one_day_field)` fails with a `DayFieldRefusal`, which also takes the place of `:needs_both_day_fields`. It prints as a sentence and holds the dates that show the problem. The other three reasons are still a `Refusal`.
+
 ## Before you install the lines
 - **A run may be skipped or repeated when the clock changes,** as it does for daylight saving. Times are those of cron's clock, and the lines aren't rewritten for that. Running cron in UTC avoids it.
-- **A line with both day fields needs a cron that accepts either,** as crontab(5) says. `0 9 1 * 1` means the 1st and also Mondays. Lines for a period often use both, since that saves lines.
+- **A line with both day fields needs a cron that accepts either,** as crontab(5) says. `0 9 1 * 1` means the 1st and also Mondays. Lines for a period often use both, since that saves lines. If your scheduler rejects such a line or reads it differently, ask for [one day field on a line](#one-day-field-on-a-line).
 
 ## What's proved
 These hold for every schedule, and every date from the year 0 to 9999.
@@ -102,6 +137,7 @@ These hold for every schedule, and every date from the year 0 to 9999.
 - **Lines for a period are right throughout it, and out to the two wrong minutes.** Those are outside the period, and the lines make the mistakes that they name. No two lines run at the same minute, in the period or out of it. Their text is portable too, and agrees with `Line.fires_at`.
 - **They're the lines for all time if there are any,** and otherwise they're tame.
 - **If any lines could do for a period, you get some.** It's only refused if every list of `Line`s gets one of its minutes wrong, and never if it's a year or less. From the same first date, the periods that are refused are just those that end after `latest_last`.
+- **With `:one_day_field`, every line has `*` in a day field,** and if your usual lines already do, you get those. The promises above still hold, where a list of `Line`s means one in which no line restricts both day fields and no two ever run at the same minute. The schedule fires on and skips the dates in a `DayFieldRefusal`.
 
 `cron_lines` also checks its lines against the schedule on every call, and that check is proved to pass.
 
@@ -112,11 +148,11 @@ The proofs stop in these places:
 
 These are only tested:
 - **No two lines differ in just one field,** and the lines come in the order that NOTES.md gives.
-- **There are few lines.** Whatever one line can say gets one. Where only three fields vary, with twelve combinations or fewer, the cases that are searched get at most one more than the fewest possible. That doesn't carry over to larger ones, which can get several more. Forty larger schedules may not get more lines than they do today. For a period, whatever one line can say still gets one, and twenty larger schedules are held to today's count.
+- **There are few lines.** Whatever one line can say gets one. Where only three fields vary, with twelve combinations or fewer, the cases that are searched get at most one more than the fewest possible. That doesn't carry over to larger ones, which can get several more. Forty larger schedules may not get more lines than they do today. For a period, whatever one line can say still gets one, and twenty larger schedules are held to today's count. Both go for one day field too, where a year of 09:00 on workdays gets at most a line for each month with a holiday, and one more.
 - A refusal's sentence says what its fields do, and so does a period's comment.
 - Where several parts tell a refusal's dates apart, it doesn't name one that's inside something that treats the two alike. Nor does it name one that only shares the minutes out, as alternate weeks do between two crews, though that's only tested where no two parts have the same drifting interval. Calendar dates aren't blamed for a drift that they only happen to fall on, in the examples that are tested. A schedule may have other faults than the one that's named.
 
 ## Speed
 An ordinary schedule takes a few milliseconds, and one with different random times on every date about half a second. There's no limit on the number of parts, and the time grows in step with it: 1,000 take a tenth of a second, and 200,000 up to three minutes and 200 MB. A schedule that you use several times in another only counts once. The slow case is a schedule that hides several drifting intervals, as the `every(5h)` example hides one. Each day of the 10,000 years may then be checked against each part, which takes about 3 seconds for four parts, and half a minute for 900.
 
-A year's lines for workdays with 30 holidays take about 10 milliseconds, whether or not the holidays are past, and lines for 8,000 years about 30. Each year in which a schedule names a date is checked against each part. So put many dates in one list: all 3.6 million take half a second that way, while 1,000 separate parts in 1,000 different years take 5 seconds.
+A year's lines for workdays with 30 holidays take about 10 milliseconds, whether or not the holidays are past, and lines for 8,000 years about 30. Each year in which a schedule names a date is checked against each part. So put many dates in one list: all 3.6 million take half a second that way, while 1,000 separate parts in 1,000 different years take 5 seconds. With `:one_day_field`, a period whose usual lines won't do is worked out a second time, so it can take twice as long as these.
