@@ -2,7 +2,6 @@
 
 part proofs/fit
 
-import hint
 import ./calendar { CronDate, MonthNumber, Time, WeekdayNumber, minutes_per_day }
 import ./day_fields { DayFields, is_crossing }
 import ./merge { are_apart, are_tidy }
@@ -12,6 +11,9 @@ import ./product { Days, Product, holders }
 import ./search { TimesByDate }
 import ./split
 import ./values { Value }
+
+// As an array, this was copied whole for each sample, which made a period's lines 60% slower.
+type NeedsByMonth = List<Needs> where it.size == 13
 
 pub spec fn has_run_in(samples: TimesByDate, month: Int, at: Time) -> Bool {
   any date, times in samples { date.month == month and times.has(at) }
@@ -67,7 +69,7 @@ fn days_by_month(samples: TimesByDate, at: Time, fields: DayFields) -> [Days; 13
   claim every month, days in result { days == Days {} or has_run_in(samples, month, at) }
   claim every days in result { fields is :both_day_fields or not days.uses_both_fields() }
 
-  var by_month = needs_by_month(samples, at)
+  var by_month: NeedsByMonth = needs_by_month(samples, at)
   prove every month in 0..13 {
     fields is :both_day_fields or by_month[month].can_be_met_by_one_field()
   } by {
@@ -98,7 +100,7 @@ fn days_by_month(samples: TimesByDate, at: Time, fields: DayFields) -> [Days; 13
 // Gives two months, and those already pooled with them, the same needs, if some days can meet
 // those.
 fn pool(
-  edit by_month: [Needs; 13],
+  edit by_month: NeedsByMonth,
   one: MonthNumber,
   other: MonthNumber,
   allows_both_fields: Bool,
@@ -121,7 +123,7 @@ fn pool(
   }
 }
 
-fn needs_by_month(samples: TimesByDate, at: Time) -> [Needs; 13] {
+fn needs_by_month(samples: TimesByDate, at: Time) -> NeedsByMonth {
   proved require are_reachable(samples)
 
   claim every date, times in samples {
@@ -134,10 +136,7 @@ fn needs_by_month(samples: TimesByDate, at: Time) -> [Needs; 13] {
 
   claim every month, needs in result { comes_from(needs, samples, month, at) }
 
-  // Once it's inlined, the loop can end up copying the whole array on each pass.
-  hint.no_inline()
-
-  var by_month = [Needs {}; 13]
+  var by_month: NeedsByMonth = List.filled(13, Needs {})
   for date, times in samples {
     invariant every month, needs in by_month { comes_from(needs, samples, month, at) }
 

@@ -29,7 +29,7 @@ spec fn comes_from(needs: Needs, samples: TimesByDate, month: Int, at: Time) -> 
 }
 
 // Says whether each month has its own needs, or greater ones that are met.
-spec fn can_stand_for(pooled: [Needs; 13], own: [Needs; 13]) -> Bool {
+spec fn can_stand_for(pooled: NeedsByMonth, own: NeedsByMonth) -> Bool {
   every month in 0..13 {
     pooled[month] == own[month]
       or (own[month].has_runs()
@@ -38,7 +38,7 @@ spec fn can_stand_for(pooled: [Needs; 13], own: [Needs; 13]) -> Bool {
   }
 }
 
-spec fn use_one_field(by_month: [Needs; 13]) -> Bool {
+spec fn use_one_field(by_month: NeedsByMonth) -> Bool {
   every month in 0..13 { not by_month[month].days().uses_both_fields() }
 }
 
