@@ -129,28 +129,31 @@ Where the day fields are the problem, `cron_lines_with(:one_day_field)` fails wi
 
 ## What's proved
 These hold for every schedule, and every date from the year 0 to 9999.
-- **Each call gives the minutes that the table says,** and so do the defaults of `every` and the list `workdays`. `Schedule.fires_at` answers by the same definition. A duration is an error just when it isn't a positive whole number of minutes, a run or a period just when it ends before it starts, and `Time.of` accepts just the real times.
-- **The text that you paste is right.** One printed line runs at each of the schedule's minutes, and none at any other. `Line.fires_at` agrees with the text.
-- **The text is portable.** It's five fields of `*`, numbers in range, lists, ranges and steps. `*/n` is only used where n divides the field, and never in a day field. A day field that isn't `*` leaves some value out.
-- **If cron can express a schedule, you get its lines.** No call panics or loops forever, however many parts the schedule has, and it's only refused if no list of `Line`s could express it.
-- **A refusal is true.** The schedule fires on and skips the dates that it gives. An interval that it names is one that the schedule was built with, doesn't divide a week, and tells those dates apart. If it blames leap years, the dates are in a leap and a common February, and one of the schedule's counts from the month's end tells them apart. If it blames the lack of a year field, one of the schedule's lists or runs of dates tells them apart.
-- **Lines for a period are right throughout it, and out to the two wrong minutes.** Those are outside the period, and the lines make the mistakes that they name. No two lines run at the same minute, in the period or out of it. Their text is portable too, and agrees with `Line.fires_at`.
-- **They're the lines for all time if there are any,** and otherwise they're tame.
-- **If any lines could do for a period, you get some.** It's only refused if every list of `Line`s gets one of its minutes wrong, and never if it's a year or less. From the same first date, the periods that are refused are just those that end after `latest_last`.
-- **With `:one_day_field`, every line has `*` in a day field,** and if your usual lines already do, you get those. The promises above still hold, where a list of `Line`s means one in which no line restricts both day fields and no two ever run at the same minute. The schedule fires on and skips the dates in a `DayFieldRefusal`.
+- **Each call gives the minutes that the table of schedules says,** and `Schedule.fires_at` agrees. That covers the defaults of `every`, and that `workdays` is Monday to Friday.
+- **Bad input is an error, and good input isn't.** A duration has to be a positive whole number of minutes, a run or a period can't end before it starts, and `Time.of` needs a real time.
+- **No call panics or loops forever,** however many parts the schedule has.
+- **Lines for all time are right.** One printed line runs at each of the schedule's minutes, and none at any other.
+- **Lines for a period are right throughout it, and out to the two wrong minutes.** Those are outside the period, and the lines make the mistakes that they name. No two lines run at the same minute, in the period or out of it.
+- **A period gets the lines for all time if there are any.** Otherwise its lines are [tame](#lines-for-a-period).
+- **Every line's text is portable,** and `Line.fires_at` agrees with it. It's five fields of `*`, numbers in range, lists, ranges and steps. `*/n` is only used where n divides the field, and never in a day field. A day field that isn't `*` leaves some value out.
+- **If any portable lines could do, you get lines,** for all time or for a period. A year or less is never refused. From the same first date, the periods that are refused are just those that end after `latest_last`.
+- **A refusal's dates are true.** The schedule fires on and skips the dates that it gives.
+- **What a refusal blames is in your schedule, and tells those dates apart.** It's an interval that doesn't divide a week, a count from the end of February, or a list or run of dates. That it's the real cause isn't proved.
+- **With `:one_day_field`, every line has `*` in a day field,** and if your usual lines already do, you get those. The promises above still hold, but lines only "could do" if each has such a `*` and no two ever run at the same minute, even outside your period.
 
 `cron_lines` also checks its lines against the schedule on every call, and that check is proved to pass.
 
 The proofs stop in these places:
-- "Runs" and "portable" mean what src/crontab.stet says, which is our reading of crontab(5). Tests compare the lines with the independent cron reader in `zone`, but no real cron daemon has run them.
+- "Runs" and "portable" mean what src/crontab.stet says, which is our reading of crontab(5). Tests compare the lines with the independent cron reader in Stet's `zone` package, but no real cron daemon has run them.
+- They suppose that every day has 1,440 minutes, so they don't cover a change of the clock.
 - They suppose that memory and time don't run out.
 - An hour, a minute or a day of the month has a ranged type, so passing one that's out of range is a panic in your own code.
 
 These are only tested:
 - **No two lines differ in just one field,** and the lines come in the order that NOTES.md gives.
-- **There are few lines.** Whatever one line can say gets one. Where only three fields vary, with twelve combinations or fewer, the cases that are searched get at most one more than the fewest possible. That doesn't carry over to larger ones, which can get several more. Forty larger schedules may not get more lines than they do today. For a period, whatever one line can say still gets one, and twenty larger schedules are held to today's count. Both go for one day field too, where a year of 09:00 on workdays gets at most a line for each month with a holiday, and one more.
-- A refusal's sentence says what its fields do, and so does a period's comment.
-- Where several parts tell a refusal's dates apart, it doesn't name one that's inside something that treats the two alike. Nor does it name one that only shares the minutes out, as alternate weeks do between two crews, though that's only tested where no two parts have the same drifting interval. Calendar dates aren't blamed for a drift that they only happen to fall on, in the examples that are tested. A schedule may have other faults than the one that's named.
+- **There are few lines.** Whatever one line can say gets one. The smallest cases are compared with the fewest lines possible, and get at most one more. With `:one_day_field`, a year of 09:00 on workdays gets at most a line for each month with a holiday, and one more. Larger schedules are only held to the counts that they get today, and a period can get far too many: [REVIEWS.md](REVIEWS.md) has 14 lines where 3 would do.
+- **A refusal's sentence says what its fields do,** and so does a period's comment.
+- **A refusal blames the real cause,** though a schedule may have others too. It shouldn't name a part that changes nothing, calendar dates that only happen to fall on a drift, or a part that only shares the minutes out, as alternate weeks do between two crews. That last rule fails if just one crew has a day off, as [REVIEWS.md](REVIEWS.md) shows.
 
 ## Speed
 An ordinary schedule takes a few milliseconds, and one with different random times on every date about half a second. There's no limit on the number of parts, and the time grows in step with it: 1,000 take a tenth of a second, and 200,000 up to three minutes and 200 MB. A schedule that you use several times in another only counts once. The slow case is a schedule that hides several drifting intervals, as the `every(5h)` example hides one. Each day of the 10,000 years may then be checked against each part, which takes about 3 seconds for four parts, and half a minute for 900.
