@@ -1,9 +1,10 @@
 // How many lines a weekly rota gets for a year, once its holidays are taken out.
 
 import cronlines {
-  DayFields, PeriodLines, Schedule, Time, WrongMinute, dates, every_between, months, weekdays,
-  workdays,
+  DayFields, Hour, Month, PeriodLines, Schedule, Time, Weekday, WrongMinute, at, dates,
+  dates_through, every_between, months, weekdays, workdays,
 }
+import time { Date, Year }
 import ./helpers { date }
 
 fn seasonal_rota() -> Schedule {
@@ -35,3 +36,37 @@ test "a past holiday leaves a seasonal rota its three lines" {
 test "a holiday within the year leaves a seasonal rota seven lines at most" {
   expect lines_for_2027(seasonal_rota(), "2027-12-24", each(DayFields.all)).lines.size <= 7
 }
+
+// Short lists keep a shift to some of the weekdays and months, and to its own hours.
+type Shift { from: Hour, until: Hour, step: Step, weekdays: [Weekday; 3], months: [Month; 8] }
+type Step = Int where 1 <= it <= 6
+
+fn Shift.schedule(self) -> Schedule {
+  every_between(10m * @step, Time(@from), Time(@until))
+    .during(weekdays(@weekdays))
+    .during(months(@months))
+}
+
+test "holidays outside a calendar year add no lines to a weekly rota's year" (
+  shifts: [Shift; 4],
+  holidays: List<Date>,
+  year: Year,
+  fields: DayFields,
+) {
+  set_time_limit(120s)
+
+  var rota = at([])
+  for shift in shifts { rota = rota.plus(shift.schedule()) }
+
+  // A whole year off is sure to take away the lines for all time, so that some have to be fitted.
+  year_off = (year + 1) % 10_000
+  days_off = dates(holidays.filter(holiday => holiday.year != year))
+    .plus(dates_through(first_day(year_off), last_day(year_off)))
+
+  answer = rota.except(days_off).cron_lines_for(first_day(year), last_day(year), fields)
+  expect answer.lines.size <= rota.cron_lines().size
+}
+
+fn first_day(year: Year) -> Date { Date { year, month: 1, day: 1 } }
+
+fn last_day(year: Year) -> Date { Date { year, month: 12, day: 31 } }
