@@ -20,6 +20,7 @@ The owner has settled the earlier ones, with these decisions:
 8. If my schedule has lines for all time, I get those for any period. Otherwise lines that I forget stay tame: they fire at a time of day in a month only if the schedule does so in that month within the period.
 9. With the option for one day field, no line that I'm given restricts both. Wherever these rules speak of cron, or of what lines could do, they then mean a scheduler that takes only such lines.
 10. If none of the lines that I'd get without that option restricts both day fields, I get the same lines with it.
+11. If my rota is made only of times of day, weekdays and months, holidays outside a calendar year add no lines to that year. Rule 8 comes first, which only matters if the holidays repeat through all 10,000 years, as a list of every February 29 does.
 
 ## Other rules
 - A window whose end is the same as its start is the whole day, or for `weekly_between`, the whole week.
@@ -30,5 +31,5 @@ The owner has settled the earlier ones, with these decisions:
 - `*/n` is only written where n divides the field evenly, and never in a day field.
 - Where both calendar dates and a drifting interval or February's end tell a refusal's dates apart, the calendar dates are only blamed if the other cause never shows by itself from one date with that month, day and weekday to the next.
 - Lines for a period are chosen to be few, and not to stay right for as long as possible outside it.
-- Where either day field would do for a period, the one that lists fewer values is used, and days of the month win a tie. So a single run is written as its date.
+- Where either day field would do for a period, the one that lists fewer values is used, and days of the month win a tie. So a single run is written as its date. But if the period gets fewer lines by using weekdays wherever they would do, it gets those.
 - With the option for one day field, a refusal for all time that's about the day fields is a `DayFieldRefusal`, even for Friday the 13th. `:needs_both_day_fields` says that cron accepts either field, which isn't true of that scheduler. Refusals about the year are the same as without the option.

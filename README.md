@@ -151,7 +151,8 @@ The proofs stop in these places:
 
 These are only tested:
 - **No two lines differ in just one field,** and the lines come in the order that NOTES.md gives.
-- **There are few lines.** Whatever one line can say gets one. The smallest cases are compared with the fewest lines possible, and get at most one more. With `:one_day_field`, a year of 09:00 on workdays gets at most a line for each month with a holiday, and one more. Larger schedules are only held to the counts that they get today, and a period can get far too many: [REVIEWS.md](REVIEWS.md) has 14 lines where 3 would do.
+- **There are few lines.** Whatever one line can say gets one. The smallest cases are compared with the fewest lines possible, and get at most one more. With `:one_day_field`, a year of 09:00 on workdays gets at most a line for each month with a holiday, and one more. Larger schedules are only held to the counts that they get today, and a period can get 7 lines where 5 would do.
+- **Holidays outside a calendar year add no lines to it,** if your rota is made only of times of day, weekdays and months. The exception is a list that itself leaves lines for all time, such as every February 29 from the year 0 to 9999.
 - **A refusal's sentence says what its fields do,** and so does a period's comment.
 - **A refusal blames the real cause,** though a schedule may have others too. It shouldn't name a part that changes nothing, calendar dates that only happen to fall on a drift, or a part that only shares the minutes out, as alternate weeks do between two crews. That last rule fails if just one crew has a day off, as [REVIEWS.md](REVIEWS.md) shows.
 

@@ -7,7 +7,7 @@ import ./day_fields { DayFields, is_crossing }
 import ./merge { are_apart, are_tidy }
 import ./needs { Needs }
 import ./period { are_reachable, can_be_fitted, one_field_reaches }
-import ./product { Days, Product, holders }
+import ./product { Days, Product, every_day, holders }
 import ./search { TimesByDate }
 import ./split
 import ./values { Value }
@@ -19,32 +19,58 @@ pub spec fn has_run_in(samples: TimesByDate, month: Int, at: Time) -> Bool {
   any date, times in samples { date.month == month and times.has(at) }
 }
 
-// Returns products that share no minute, and have each sample's times. In each month they only have
-// times that one of its samples has.
-pub fn products(samples: TimesByDate, fields: DayFields) -> List<Product> {
-  proved require can_be_fitted(samples, fields)
+// Says whether the products share no minute, and have each sample's times. In each month they may
+// only have times that one of its samples has.
+spec fn is_fit(products: [Product], samples: TimesByDate) -> Bool {
+  are_tidy(products)
+    and are_apart(products)
+    and (every date, times in samples {
+      every at: Time { holders(products, date, at) == Int(times.has(at)) }
+    })
+    and every date: CronDate, at: Time {
+      if holders(products, date, at) > 0 { has_run_in(samples, date.month, at) }
+    }
+}
 
-  claim are_tidy(result) and are_apart(result)
-  claim every date, times in samples {
-    every at: Time { holders(result, date, at) == Int(times.has(at)) }
-  }
-
-  claim every date: CronDate, at: Time {
-    if holders(result, date, at) > 0 { has_run_in(samples, date.month, at) }
-  }
-
-  claim if fields is :one_day_field {
-    every date: CronDate, a: CronDate, b: CronDate, at: Time {
-      if is_crossing(date, a, b) and holders(result, a, at) > 0 and holders(result, b, at) > 0 {
-        holders(result, date, at) > 0
-      }
+spec fn need_one_field(products: [Product]) -> Bool {
+  every date: CronDate, a: CronDate, b: CronDate, at: Time {
+    if is_crossing(date, a, b) and holders(products, a, at) > 0 and holders(products, b, at) > 0 {
+      holders(products, date, at) > 0
     }
   }
+}
+
+// Days are chosen for one time of day at a time, and what's best for each may keep the times from
+// sharing lines. So this tries each way of choosing, and returns the first that merges to fewest.
+pub fn fewest_products(samples: TimesByDate, fields: DayFields) -> List<Product> {
+  proved require can_be_fitted(samples, fields)
+
+  claim is_fit(result, samples)
+  claim if fields is :one_day_field { need_one_field(result) }
+
+  var fits = List<List<Product>>()
+  for prefers_weekdays in [false, true] {
+    if fields is :both_day_fields {
+      fits.push_unique(products(samples, fields, prefers_weekdays))
+    }
+
+    fits.push_unique(products(samples, :one_day_field, prefers_weekdays))
+  }
+
+  fits.map(each => merge.fewest(each)).min_by(merged => merged.size) else panic("there's a fit")
+}
+
+// With one day field, a month only gets both if it can't do without them.
+fn products(samples: TimesByDate, fields: DayFields, prefers_weekdays: Bool) -> List<Product> {
+  proved require are_reachable(samples)
+
+  claim is_fit(result, samples)
+  claim if fields is :one_day_field and can_be_fitted(samples, fields) { need_one_field(result) }
 
   // With `List.filled_by` here, no lemma could call `cron_lines_for`.
   var by_minute = List<[Days; 13]>()
   for minute in 0..minutes_per_day {
-    by_minute.push(days_by_month(samples, Time(minute / 60, minute % 60), fields))
+    by_minute.push(days_by_month(samples, Time(minute / 60, minute % 60), fields, prefers_weekdays))
   }
 
   var found = List<Product>()
@@ -62,29 +88,40 @@ pub fn products(samples: TimesByDate, fields: DayFields) -> List<Product> {
 
 // Chooses the days of each month on which to fire at this time. Months that get the same days can
 // share a line, so their needs are pooled wherever they can all be met.
-fn days_by_month(samples: TimesByDate, at: Time, fields: DayFields) -> [Days; 13] {
-  proved require can_be_fitted(samples, fields)
+fn days_by_month(
+  samples: TimesByDate,
+  at: Time,
+  fields: DayFields,
+  prefers_weekdays: Bool,
+) -> [Days; 13] {
+  proved require are_reachable(samples)
 
+  spec keeps_to_one = fields is :one_day_field and can_be_fitted(samples, fields)
   claim every date, times in samples { result[date.month].has(date) == times.has(at) }
   claim every month, days in result { days == Days {} or has_run_in(samples, month, at) }
-  claim every days in result { fields is :both_day_fields or not days.uses_both_fields() }
+  claim every days in result { not (keeps_to_one and days.uses_both_fields()) }
+
+  // Most times of day have no runs, and this is much quicker for those.
+  if not samples.any((_, times) => times.has(at)) { return [Days {}; 13] }
 
   var by_month: NeedsByMonth = needs_by_month(samples, at)
   prove every month in 0..13 {
-    fields is :both_day_fields or by_month[month].can_be_met_by_one_field()
+    not keeps_to_one or by_month[month].can_be_met_by_one_field()
   } by {
     one_field_meets_the_needs(by_month[month], samples, month, at)
   }
 
-  // Two day fields can join months by coincidence, which would keep them out of a larger pool.
   spec own = by_month
+  if prefers_weekdays { keep_to_weekdays(edit by_month) }
+
+  // Two day fields can join months by coincidence, which would keep them out of a larger pool.
   for allows_both_fields in [false, true] {
     if allows_both_fields and fields is :one_day_field { break }
 
     for month in 2..13 {
       for earlier in 1..month {
         invariant can_stand_for(by_month, own)
-        invariant fields is :both_day_fields or use_one_field(by_month)
+        invariant if keeps_to_one { use_one_field(by_month) }
 
         pool(edit by_month, earlier, month, allows_both_fields)
       }
@@ -95,6 +132,17 @@ fn days_by_month(samples: TimesByDate, at: Time, fields: DayFields) -> [Days; 13
   for month, needs in by_month { chosen[month] = needs.days() }
 
   chosen
+}
+
+// Bars every day of the month in each month whose runs the weekdays can reach by themselves.
+fn keep_to_weekdays(edit by_month: NeedsByMonth) {
+  claim can_stand_for(by_month, old by_month)
+  claim if use_one_field(old by_month) { use_one_field(by_month) }
+
+  for edit needs in by_month {
+    weekly = needs.union(Needs { barred: every_day })
+    if needs.has_runs() and weekly.days().of_month.is_empty() { needs = weekly }
+  }
 }
 
 // Gives two months, and those already pooled with them, the same needs, if some days can meet

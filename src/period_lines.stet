@@ -9,7 +9,6 @@ import ./day_fields { DayFieldRefusal, DayFields }
 import ./fit
 import ./line { Line }
 import ./meaning { is_earlier }
-import ./merge
 import ./period { Period, PeriodRefusal }
 import ./product
 import ./refusal { DayClash }
@@ -115,7 +114,7 @@ pub fn fitted_lines(rule: Rule, first: Date, last: Date, fields: DayFields) -> P
   }
 
   samples = Period { first, last }.samples(rule, fields)
-  lines = product.lines_of(merge.fewest(fit.products(samples, fields)))
+  lines = product.lines_of(fit.fewest_products(samples, fields))
   prove every date: Date, at: Time {
     run_count(lines, date, at) == firings(lines, CronDate.of(date), at)
   }

@@ -41,10 +41,14 @@ test "a holiday within the year leaves a seasonal rota seven lines at most" {
 type Shift { from: Hour, until: Hour, step: Step, weekdays: [Weekday; 3], months: [Month; 8] }
 type Step = Int where 1 <= it <= 6
 
-fn Shift.schedule(self) -> Schedule {
-  every_between(10m * @step, Time(@from), Time(@until))
-    .during(weekdays(@weekdays))
-    .during(months(@months))
+fn rota_of(shifts: [Shift]) -> Schedule {
+  var rota = at([])
+  for shift in shifts {
+    times = every_between(10m * shift.step, Time(shift.from), Time(shift.until))
+    rota = rota.plus(times.during(weekdays(shift.weekdays)).during(months(shift.months)))
+  }
+
+  rota
 }
 
 test "holidays outside a calendar year add no lines to a weekly rota's year" (
@@ -55,8 +59,7 @@ test "holidays outside a calendar year add no lines to a weekly rota's year" (
 ) {
   set_time_limit(120s)
 
-  var rota = at([])
-  for shift in shifts { rota = rota.plus(shift.schedule()) }
+  rota = rota_of(shifts)
 
   // A whole year off is sure to take away the lines for all time, so that some have to be fitted.
   year_off = (year + 1) % 10_000
@@ -70,3 +73,21 @@ test "holidays outside a calendar year add no lines to a weekly rota's year" (
 fn first_day(year: Year) -> Date { Date { year, month: 1, day: 1 } }
 
 fn last_day(year: Year) -> Date { Date { year, month: 12, day: 31 } }
+
+test "allowing both day fields never costs a rota lines" (shifts: [Shift; 3], offsets: [u16; 3]) {
+  set_time_limit(120s)
+
+  year = first_day(2027).through(last_day(2027))
+  schedule = rota_of(shifts)
+    .except(dates(offsets.map(offset => year[offset % 365])))
+    .except(dates_through(first_day(2026), last_day(2026)))
+
+  expect schedule.cron_lines_for(year[0], year[364]).lines.size
+    <= schedule.cron_lines_for(year[0], year[364], :one_day_field).lines.size
+}
+
+test "holidays that leave lines for all time get those, even if a year could do with fewer" {
+  leap_days = List.filled_by(10_000, year => Date.of(year, 2, 29)).filter_map(day => day)
+  answer = at([Time(9)]).except(dates(leap_days)).cron_lines_for(first_day(2027), last_day(2027))
+  expect answer.lines.map(line => "{line}") == ["0 9 * 1,3-12 *", "0 9 1-28 2 *"]
+}

@@ -94,7 +94,7 @@ test "twenty rotas get no more lines for a period than they used to" {
     total += lines_for_period(rota(edit rng), rng.below(365), rng.below(500))
   }
 
-  expect total <= 573
+  expect total <= 548
 }
 
 // And so is this one.
@@ -106,7 +106,7 @@ test "with one day field, those rotas get no more lines than they used to" {
     total += lines_for_period(rota(edit rng), rng.below(365), rng.below(500), :one_day_field)
   }
 
-  expect total <= 552
+  expect total <= 548
 }
 
 test "with one day field, workdays get a line for each month with a holiday, and one more" (
