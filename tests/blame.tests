@@ -4,6 +4,7 @@ import cronlines {
   DayFields, Schedule, Time, at, dates, dates_through, days_from_end, every, every_other_week,
   repeating,
 }
+import time { Date }
 import ./helpers { date }
 
 fn expect_blamed(schedule: Schedule, cause: Str) {
@@ -44,4 +45,76 @@ test "an exclusion that changes nothing isn't blamed" {
 
 test "a longer interval that narrows a shorter one is blamed" {
   expect_blamed(every(5h).during(every(10h)), "an interval of 10 hours")
+}
+
+type TurnDays = Int where 1 <= it <= 30
+type CrewCount = Int where 2 <= it <= 4
+
+// Each crew but the last takes every other turn of those that are left, and the last has the rest.
+fn crews(count: CrewCount, turn_days: TurnDays, start: Date) -> List<Schedule> {
+  turn = 24h * turn_days
+  List.filled_by(count, index => {
+    first = start.plus_days(turn_days * ((1 << index) - 1)) else panic("the calendar goes on")
+    repeating(turn, turn * (1 << min(index + 1, count - 1)), Time(0), first)
+  })
+}
+
+fn sum_of(schedules: [Schedule]) -> Schedule {
+  var sum = at([])
+  for schedule in schedules { sum = sum.plus(schedule) }
+
+  sum
+}
+
+fn day(offset: u16) -> Date {
+  date("2020-01-01").plus_days(offset) else panic("the calendar goes on")
+}
+
+test "crews who share out all of the work are never blamed for it" (
+  count: CrewCount,
+  turn_days: TurnDays,
+  start: u16,
+) {
+  (work, cause) = each(
+    (at([Time(23)]).during(days_from_end([1])), "the end of February"),
+    (every(5h), "an interval of 5 hours"),
+    (every(48h), "an interval of 2 days"),
+    (every(5h).plus(every(11h)).plus(every(13h)), "an interval of 5 hours"),
+  )
+
+  expect_blamed(sum_of(crews(count, turn_days, day(start)).map(crew => work.during(crew))), cause)
+}
+
+test "crews who share out all of the work are never blamed for a day that one has off" (
+  count: CrewCount,
+  turn_days: TurnDays,
+  start: u16,
+  day_off: Date,
+) {
+  days = crews(count, turn_days, day(start))
+    .map(crew => if crew.fires_at(day_off, Time(9)) { crew.except(dates([day_off])) } else { crew })
+
+  expect_blamed(at([Time(9)]).during(sum_of(days)), "cron has no year field")
+}
+
+// These come round at least twice a day, so one differs from its multiples on every weekday.
+type Minutes = Int where 1 <= it <= 720 and 10_080 % it != 0
+type Factor = Int where 2 <= it <= 12
+
+test "of an interval and its multiple, the one that changes nothing is never blamed" (
+  minutes: Minutes,
+  factor: Factor,
+  through: Time,
+) {
+  interval = 1m * minutes
+  often = every(interval, through)
+  seldom = every(interval * factor, through)
+  (schedule, cause) = each(
+    (seldom.plus(often), interval),
+    (every(1m).except(often).except(seldom), interval),
+    (often.during(seldom), interval * factor),
+    (every(1m).except(seldom.during(often)), interval * factor),
+  )
+
+  expect schedule.cron_lines() fails :interval_drifts(blamed, _) and blamed == cause
 }
