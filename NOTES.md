@@ -13,7 +13,7 @@ The owner has settled the earlier ones, with these decisions:
 1. My job runs at every minute that I asked for, and at no other. With lines for a period, that holds throughout the period and out to the two minutes that I'm given, and the lines really are wrong at those two.
 2. My job never starts twice in the same minute, even outside the period that its lines are for.
 3. If cron can't express my schedule, I get a refusal and never something close to it.
-4. If cron can express my schedule, I get its lines, however many parts it has, and the reason that I'm given for a refusal is true.
+4. If cron can express my schedule, I get its lines, however many parts it has, and a refusal is true: its dates show what it says, and what it blames is in my schedule and tells them apart. README.md gives the rule for which such part it blames.
 5. A line means the same in any cron that follows crontab(5), and has ranges and steps.
 6. I'm never given two lines that differ in only one field, where one line would do.
 7. If any lines could do for my period, I get lines. If none could, I'm told the latest last date that would get some.
@@ -29,7 +29,6 @@ The owner has settled the earlier ones, with these decisions:
 - A day that a month doesn't have is skipped, and not moved to the month's end.
 - Lines come in order of their hours, and then their minutes, whatever their dates. Each field is compared as a rising list, so 9 comes before 9,17 and that before 10. Sunday is written as 0.
 - `*/n` is only written where n divides the field evenly, and never in a day field.
-- Where both calendar dates and a drifting interval or February's end tell a refusal's dates apart, the calendar dates are only blamed if the other cause never shows by itself from one date with that month, day and weekday to the next.
 - Lines for a period are chosen to be few, and not to stay right for as long as possible outside it.
 - Where either day field would do for a period, the one that lists fewer values is used, and days of the month win a tie. So a single run is written as its date. But if the period gets fewer lines by using weekdays wherever they would do, it gets those.
 - With the option for one day field, a refusal for all time that's about the day fields is a `DayFieldRefusal`, even for Friday the 13th. `:needs_both_day_fields` says that cron accepts either field, which isn't true of that scheduler. Refusals about the year are the same as without the option.

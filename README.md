@@ -53,6 +53,13 @@ An interval or a length that isn't a positive whole number of minutes fails with
 
 Only the minutes matter, and not how they were built. So `every(7h)` is expressed with weekdays, and `every(5h).plus(every(1h))` is `0 * * * *`. Dates that change nothing, such as a holiday on a Saturday, cause no refusal.
 
+### Which part is blamed
+Several intervals, dates or counts from a month's end may make one year differ from another. **The one that's blamed is the one that changes most nearly when the schedule does.**
+
+Take the time, month, day and weekday at which the problem first shows, and follow those through the years. A part's score is how often both it and the schedule switch between firing and not, as a share of how often either does. A tie goes to the part that has most of the schedule's switches over the whole day, then to the one with fewest in all, and then to the shorter interval. A part isn't scored if it's inside something that hides its switches. So two crews on alternate weeks aren't blamed for the one day that neither works.
+
+**The rule's limit** is that it only sees what changes together, and only on those dates. So it can blame a part that changes nothing, if that keeps step with the real cause there, or matches several causes better than any one of them does. `every(48h).during(every(14 * 24h))` blames the 2 days, since on Mondays those can't be told from the 14.
+
 ## Lines for a period
 `schedule.cron_lines_for(first, last)` gives lines that are exact from the first date through the last.
 
@@ -154,7 +161,7 @@ These are only tested:
 - **There are few lines.** Whatever one line can say gets one. The smallest cases are compared with the fewest lines possible, and get at most one more. With `:one_day_field`, a year of 09:00 on workdays gets at most a line for each month with a holiday, and one more. Larger schedules are only held to the counts that they get today, and a period can get 7 lines where 5 would do.
 - **Holidays outside a calendar year add no lines to it,** if your rota is made only of times of day, weekdays and months. The exception is a list that itself leaves lines for all time, such as every February 29 from the year 0 to 9999.
 - **A refusal's sentence says what its fields do,** and so does a period's comment.
-- **A refusal blames the real cause,** though a schedule may have others too. It shouldn't name a part that changes nothing, calendar dates that only happen to fall on a drift, or a part that only shares the minutes out, as alternate weeks do between two crews. That last rule fails if just one crew has a day off, as [REVIEWS.md](REVIEWS.md) shows.
+- **[The rule for blame](#which-part-is-blamed) finds the real cause** where crews share out the work or one has a day off, where an interval is joined with its own multiple, and where dates that change nothing fall on a drift. It has the limit given there, and a schedule may have other causes too.
 
 ## Speed
 An ordinary schedule takes a few milliseconds, and one with different random times on every date about half a second. There's no limit on the number of parts, and the time grows in step with it: 1,000 take a tenth of a second, and 200,000 up to three minutes and 200 MB. A schedule that you use several times in another only counts once. The slow case is a schedule that hides several drifting intervals, as the `every(5h)` example hides one. Each day of the 10,000 years may then be checked against each part, which takes about 3 seconds for four parts, and half a minute for 900.

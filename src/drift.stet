@@ -1,9 +1,8 @@
 // Checks that a rule keeps to its timetable in every year, since cron has no field for the year.
 
 import time { Date, Year }
-import ./calendar { CronDate, Time, first_example_year, minutes_per_week, year_count }
-import ./cycle { Cycle, minute_number, whole_intervals_keep_the_phase }
-import ./part { Part }
+import ./blame
+import ./calendar { CronDate, Time, first_example_year, year_count }
 import ./refusal { Refusal, YearClash, is_true }
 import ./rule { Rule }
 import ./timetable { Timetable }
@@ -16,21 +15,6 @@ spec fn agrees_on(rule: Rule, wanted: Timetable, date: Date) -> Bool {
 spec fn agrees_in(rule: Rule, wanted: Timetable, year: Int) -> Bool {
   every date: Date {
     if date.year == year { agrees_on(rule, wanted, date) }
-  }
-}
-
-proof fn weekly_cycles_keep_to_weekdays(cycle: Cycle, a: Date, b: Date, at: Time) {
-  require time.weekday_of(a) == time.weekday_of(b)
-
-  claim if minutes_per_week % cycle.interval == 0 { cycle.wants(a, at) == cycle.wants(b, at) }
-
-  if minutes_per_week % cycle.interval == 0 {
-    weeks = (time.epoch_day(a) - time.epoch_day(b)) / 7
-    whole_intervals_keep_the_phase(
-      minute_number(b, at) - minute_number(cycle.date, cycle.from),
-      weeks * (minutes_per_week / cycle.interval),
-      cycle.interval,
-    )
   }
 }
 
@@ -121,51 +105,10 @@ fn check_date(rule: Rule, wanted: Timetable, date: Date) fails Refusal {
   if actual == usual { return }
 
   if usual.difference(actual).first() is some(at) {
-    fail explain(rule, YearClash { at, fires_on: wanted.example(seen_as), skips: date })
+    fail blame.refusal_for(rule, YearClash { at, fires_on: wanted.example(seen_as), skips: date })
   }
 
   if actual.difference(usual).first() is some(at) {
-    fail explain(rule, YearClash { at, fires_on: date, skips: wanted.example(seen_as) })
-  }
-}
-
-// Calendar dates may only happen to fall on a clash that the rest of the rule would have anyway. So
-// before they're blamed, this looks for another cause among the dates that look the same to cron.
-fn explain(rule: Rule, clash: YearClash) -> Refusal {
-  proved require clash.is_in(rule)
-
-  claim is_true(result, rule)
-
-  reason = blame(rule, clash)
-  if reason is not :no_year_field(_) { return reason }
-
-  at = clash.at
-  alike = CronDate.of(clash.fires_on).real_dates()
-  for index in 1..alike.size {
-    for (fires_on, skips) in [(alike[index - 1], alike[index]), (alike[index], alike[index - 1])] {
-      if not rule.fires_at(fires_on, at) or rule.fires_at(skips, at) { continue }
-
-      other = blame(rule, YearClash { at, fires_on, skips })
-      if other is not :no_year_field(_) { return other }
-    }
-  }
-
-  reason
-}
-
-// Blames the part of the rule that makes the clash's two dates differ.
-fn blame(rule: Rule, clash: YearClash) -> Refusal {
-  proved require clash.is_in(rule)
-
-  claim is_true(result, rule)
-
-  match rule.cause_of_difference(clash.fires_on, clash.skips, clash.at) {
-    :cycle(cycle) => {
-      proof weekly_cycles_keep_to_weekdays(cycle, clash.fires_on, clash.skips, clash.at)
-      :interval_drifts(1m * cycle.interval, clash)
-    }
-    :days_from_end(_) => :depends_on_leap_year(clash)
-    :dates(_) | :run(_, _) => :no_year_field(clash)
-    :daily(_) | :weekdays(_) | :days(_) | :months(_) => panic("this part is the same every year")
+    fail blame.refusal_for(rule, YearClash { at, fires_on: date, skips: wanted.example(seen_as) })
   }
 }

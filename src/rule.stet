@@ -155,22 +155,18 @@ fn Rule.add_all(edit self, other: Rule) -> Size {
 pub fn Rule.fires_at(self, date: Date, at: Time) -> Bool {
   claim result == @wants(date, at)
 
-  @answers(_ => date, at)[@whole]
+  @answers(date, at)[@whole]
 }
 
-// Says whether each step fires at this time, if each part is asked about the date that it's given.
-fn Rule.answers(self, date_for: pure fn(Part) -> Date, at: Time) -> List<Bool> {
+// Says whether each step fires at that minute.
+fn Rule.answers(self, date: Date, at: Time) -> List<Bool> {
   claim result.size == @steps.size
-  claim every date: Date {
-    if every part: Part { date_for(part) == date } {
-      every place, each in result { each == answer(@steps, place, date, at) }
-    }
-  }
+  claim every place, each in result { each == answer(@steps, place, date, at) }
 
   var answers = List<Bool>()
   for step in @steps {
     answers.push(match step {
-      :part(part) => part.fires_at(date_for(part), at)
+      :part(part) => part.fires_at(date, at)
       :join(join, first, second) => join.wants(answers[first], answers[second])
     })
   }
@@ -199,43 +195,17 @@ pub fn Rule.times_on(self, date: Date) -> Times {
   times[@whole]
 }
 
-// Finds the part to blame for a difference between two dates. A suspect that's made of calendar
-// dates is blamed before any other.
-//
-// Another suspect may only share the minutes out, as alternate weeks do between two crews. So the
-// suspects are moved from one date to the other, longest interval first, and the one that changes
-// the rule's answer is the cause. Parts with the same interval move together.
-pub fn Rule.cause_of_difference(self, one: Date, other: Date, at: Time) -> Part {
-  proved require @wants(one, at) != @wants(other, at)
-
-  claim @has_part(result) and result.wants(one, at) != result.wants(other, at)
-
-  var suspects = @suspects(one, other, at)
-  if suspects.first_where(part => part.is_dated()) is some(dated) { return dated }
-
-  suspects.sort_by(part => -part.interval())
-  before = @fires_at(one, at)
-  var low = 0, high = suspects.size - 1
-  while low < high {
-    middle = (low + high) / 2
-    moved = Set.of(suspects[..middle + 1].map(part => part.interval()))
-    after = @answers(part => if moved.has(part.interval()) { other } else { one }, at)[@whole]
-    if after == before { low = middle + 1 } else { high = middle }
-  }
-
-  suspects[low]
-}
-
-// Returns the parts that tell two dates apart, and aren't only inside steps that don't.
-fn Rule.suspects(self, one: Date, other: Date, at: Time) -> List<Part> {
+// Returns the parts that tell two dates apart, and aren't only inside steps that don't. Each comes
+// with its place, which is a much cheaper key than a long list of dates is.
+pub fn Rule.suspects(self, one: Date, other: Date, at: Time) -> List<(Size, Part)> {
   claim if @wants(one, at) != @wants(other, at) { result.size > 0 }
-  claim every part in result {
-    @has_part(part) and part.wants(one, at) != part.wants(other, at)
+  claim every suspect in result {
+    @has_part(suspect.1) and suspect.1.wants(one, at) != suspect.1.wants(other, at)
   }
 
-  on_one = @answers(_ => one, at)
-  on_other = @answers(_ => other, at)
-  var suspects = List<Part>(), is_reached = List.filled(@steps.size, false)
+  on_one = @answers(one, at)
+  on_other = @answers(other, at)
+  var suspects = List<(Size, Part)>(), is_reached = List.filled(@steps.size, false)
   is_reached[@whole] = true
   for place, step in reverse @steps {
     invariant if on_one[@whole] != on_other[@whole] and suspects.size == 0 {
@@ -245,7 +215,7 @@ fn Rule.suspects(self, one: Date, other: Date, at: Time) -> List<Part> {
     if not is_reached[place] or on_one[place] == on_other[place] { continue }
 
     match step {
-      :part(part) => suspects.push(part)
+      :part(part) => suspects.push((place, part))
       :join(_, first, second) => {
         is_reached[first] = true
         is_reached[second] = true

@@ -1,5 +1,4 @@
 import ./calendar { DayOfMonth }
-import ./cycle { Cycle }
 import ./values { Values }
 
 const monday = Date { year: 2027, month: 1, day: 4 }
@@ -16,20 +15,7 @@ test "a chain of 200,000 parts is walked, from whichever end it was built" {
 
   expect rule.fires_at(monday, Time(9)) and not rule.fires_at(tuesday, Time(9))
   expect rule.times_on(monday) == Times.whole_day() and rule.times_on(tuesday) == Times {}
-  expect rule.cause_of_difference(monday, tuesday, Time(9)) == mondays
-}
-
-fn every_few_days(count: Int) -> Part {
-  :cycle(Cycle { date: monday, from: Time(9), length: 1, interval: count * 1440 })
-}
-
-test "where both sides differ, the shorter interval is the cause, whichever side it's on" {
-  (in_short, in_long) = each((2, 3), (3, 2))
-  short = Rule.of(every_few_days(in_short))
-  long = Rule.of(every_few_days(in_long)).joined(:both, Rule.of(:months(Values.only(1))))
-  cause = every_few_days(2)
-  expect short.joined(:either, long).cause_of_difference(monday, tuesday, Time(9)) == cause
-  expect long.joined(:either, short).cause_of_difference(monday, tuesday, Time(9)) == cause
+  expect rule.suspects(monday, tuesday, Time(9)) is [(_, suspect)] and suspect == mondays
 }
 
 // One call, which makes a part or joins any two of the rules so far, counted back from the latest.

@@ -33,6 +33,12 @@ pub fn Times.matching(is_wanted: pure fn(Time) -> Bool) -> Times {
 
 pub fn Times.has(self, at: Time) -> Bool { @by_hour[at.hour].has(at.minute) }
 
+pub fn Times.count(self) -> Int {
+  claim 0 <= result <= 24 * 64
+
+  @by_hour.sum(minutes => minutes.count())
+}
+
 // Adds the times from `from` up to `until`, in minutes since midnight. Either may be on another
 // day.
 pub fn Times.add_range(edit self, from: Int, until: Int) {

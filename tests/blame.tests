@@ -2,7 +2,7 @@
 
 import cronlines {
   DayFields, Schedule, Time, at, dates, dates_through, days_from_end, every, every_other_week,
-  repeating,
+  months, repeating,
 }
 import time { Date }
 import ./helpers { date }
@@ -38,6 +38,7 @@ test "an exclusion that changes nothing isn't blamed" {
     every(1h).except(every(5h)).except(every(10h)),
     every(1h).except(every(10h)).except(every(5h)),
     every(1h).except(every(5h).plus(every(10h))),
+    at([Time(10), Time(11), Time(12)]).except(every(5h)).except(every(10h)),
   )
 
   expect_blamed(schedule, "an interval of 5 hours")
@@ -45,6 +46,27 @@ test "an exclusion that changes nothing isn't blamed" {
 
 test "a longer interval that narrows a shorter one is blamed" {
   expect_blamed(every(5h).during(every(10h)), "an interval of 10 hours")
+}
+
+test "where both sides drift, the one that changes more is blamed, whichever side it's on" {
+  (first, second) = each((48h, 72h), (72h, 48h))
+  short = every(first)
+  long = every(second).during(months([:january]))
+  expect_blamed(each(short.plus(long), long.plus(short)), "an interval of 2 days")
+}
+
+// This is the limit that README.md gives.
+test "of two intervals that agree on the refusal's weekday, the shorter is blamed" {
+  expect_blamed(every(48h).plus(every(14 * 24h)), "an interval of 2 days")
+  expect_blamed(every(48h).during(every(14 * 24h)), "an interval of 2 days")
+}
+
+test "a crew's day off is shown beside a date that the same crew works" {
+  ours = every_other_week(date("2027-01-04"))
+  theirs = every_other_week(date("2027-01-11")).except(dates([date("2027-03-26")]))
+  expect ours.plus(theirs).cron_lines() fails :no_year_field(clash)
+    and clash.skips == date("2027-03-26")
+    and theirs.fires_at(clash.fires_on, clash.at)
 }
 
 type TurnDays = Int where 1 <= it <= 30
@@ -79,22 +101,34 @@ test "crews who share out all of the work are never blamed for it" (
     (at([Time(23)]).during(days_from_end([1])), "the end of February"),
     (every(5h), "an interval of 5 hours"),
     (every(48h), "an interval of 2 days"),
+    (repeating(24h, 48h, Time(0), day(0)), "an interval of 2 days"),
     (every(5h).plus(every(11h)).plus(every(13h)), "an interval of 5 hours"),
   )
 
   expect_blamed(sum_of(crews(count, turn_days, day(start)).map(crew => work.during(crew))), cause)
 }
 
+fn expect_day_off_blamed(all: [Schedule], day_off: Date) {
+  days = all.map(crew => if crew.fires_at(day_off, Time(9)) {
+    crew.except(dates([day_off]))
+  } else {
+    crew
+  })
+
+  expect_blamed(at([Time(9)]).during(sum_of(days)), "cron has no year field")
+}
+
 test "crews who share out all of the work are never blamed for a day that one has off" (
   count: CrewCount,
   turn_days: TurnDays,
   start: u16,
-  day_off: Date,
+  day_off: u16,
 ) {
-  days = crews(count, turn_days, day(start))
-    .map(crew => if crew.fires_at(day_off, Time(9)) { crew.except(dates([day_off])) } else { crew })
+  expect_day_off_blamed(crews(count, turn_days, day(start)), day(day_off))
+}
 
-  expect_blamed(at([Time(9)]).during(sum_of(days)), "cron has no year field")
+test "crews aren't blamed for a day off at either end of the calendar" {
+  expect_day_off_blamed(crews(3, 7, day(0)), date(each("0000-01-01", "9999-12-31")))
 }
 
 // These come round at least twice a day, so one differs from its multiples on every weekday.

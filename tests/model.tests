@@ -261,24 +261,13 @@ test "any schedule gets exact lines or a true reason" (wish: Wish, start: Date) 
   expect_right_answer(wish, start)
 }
 
-fn Wish.drifting_intervals(self) -> List<Duration> {
-  match self {
-    :plus(a, b) | :during(a, b) | :except(a, b) => a.drifting_intervals() + b.drifting_intervals()
-    else => if @interval() is some(each) and 10_080 % (each / 1m) != 0 { [each] } else { [] }
-  }
-}
-
-test "sharing a schedule out in turns doesn't change which part is blamed" (
+test "a schedule that's shared out in turns is still refused, with a true reason" (
   wish: Wish,
   turn: Count,
   start: Date,
 ) {
   ours = Wish.repeating(turn, :minutes(min(2 * turn, 100_000)), Time(0), start)
   shared_out = Wish.plus(:during(ours, wish), :except(wish, ours))
-
-  // Parts with the same interval move together, so then there may be no one part to blame.
-  intervals = ours.drifting_intervals() + wish.drifting_intervals()
-  if Set.of(intervals).size < intervals.size { return }
 
   alone = wish.schedule()
   if not (alone.cron_lines() fails :interval_drifts(_, _) | :depends_on_leap_year(_)) { return }
