@@ -146,3 +146,14 @@ test "a period that's refused either way gets the latest last date for one day f
     and usual.latest_last == date("2039-12-31")
   expect latest_last(schedule, "2027-01-01", "2050-12-31") == "2028-01-02"
 }
+
+test "a period's refusal only rules out lines with one day field that never start the job twice" {
+  schedule = at([Time(9)]).during(weekdays([:monday]).plus(yearly(:january, 1)))
+  expect lines_for(schedule, "2027-01-01", "2028-12-31") fails PeriodRefusal(refusal)
+    and "{refusal}"
+      == "no cron lines with one day field are exact for the whole period without ever starting "
+        + "the job twice: from 2027-01-01, the latest last date is 2028-01-02"
+
+  usual = schedule.cron_lines_for(date("2027-01-01"), date("2028-12-31"))
+  expect usual.lines.map(line => "{line}") == ["0 9 1 1 1", "0 9 * 2-12 1"]
+}

@@ -77,6 +77,15 @@ test "the last day of the month gets lines until a leap year" {
   expect latest_last(schedule, "2025-01-01", "2028-12-31") == "2028-02-27"
 }
 
+test "a period's refusal gives its latest last date in a sentence" {
+  schedule = at([Time(23)]).during(days_from_end([1]))
+  expect lines_for(schedule, "2025-01-01", "2028-12-31") fails PeriodRefusal(refusal)
+    and refusal == PeriodRefusal { first: date("2025-01-01"), latest_last: date("2028-02-27") }
+    and "{refusal}"
+      == "no cron lines are exact for the whole period: from 2025-01-01, the latest last date is "
+        + "2028-02-27"
+}
+
 test "a single date gets one line, or none for a period that it isn't in" {
   schedule = at([Time(9)]).during(dates([date("2027-03-15")]))
   year = lines_for(schedule, "2027-01-01", "2027-12-31")
