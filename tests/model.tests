@@ -472,6 +472,8 @@ fn expect_right_period_answer(
     expect refusal.first == first and refusal.latest_last < last
     too_late = refusal.latest_last.plus_days(1) else panic("the last date is later")
     expect first.months_until(too_late) >= 12 and is_impossible(wish, first, too_late, fields)
+    expect "{refusal}".contains("with one day field") == (fields is :one_day_field)
+    expect "{refusal}".ends_with(": from {first}, the latest last date is {refusal.latest_last}")
     shorter = schedule.cron_lines_for(first, refusal.latest_last, fields)
     return expect_right_for_period(wish, shorter, drawn, fields)
   }
