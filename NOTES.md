@@ -1,12 +1,13 @@
 # Notes
 
 ## Open questions about the spec
-- **With one day field, may a job start twice outside its period?** We take it that rule 2 stands, so lines that break it don't count as lines that "could do" in rules 4 and 7. A line for the 1st and a line for Mondays, at the same time in the same month, both fire in a year when that 1st is a Monday. So "the 1st and also Mondays" is refused for all time, and usually for a period of much over a year, even if the two don't meet in it.
+- **Is it all right that a pattern which lists all of a `PeriodRefusal`'s fields needs a `..`?** Programs that catch it and read its dates should need no edit. But the same two dates now print in two ways, so it has a third field, `fields`, and Stet rejects a pattern that leaves one out. So `PeriodRefusal { first, latest_last }` as a pattern has to end in `..`. Catching it, reading `refusal.first` and building one are unchanged. A second type of failure would have broken every caller.
 
 The owner has settled the earlier ones, with these decisions:
 - **We write portable crontab(5) only.** There's no `L`, no `#` and no trick with `*/2` in a day field. A line that restricts both day fields relies on crontab(5)'s rule that either may match.
 - **A schedule that never fires has no lines.** February 30 gives an empty list and not a refusal.
 - **Small is enough.** Compatible lines are merged, but 7 lines where 5 would do is fine.
+- **A job never starts twice, even outside its period and with one day field.** So lines that break rule 2 don't count as lines that "could do" in rules 4 and 7. "The 1st and also Mondays" is refused with that option for all time, and usually for a period of much over a year, even if the two don't meet in it.
 - **Times are those of cron's clock.** Every day has 1,440 minutes, and lines aren't rewritten for daylight saving. The rules below are about that clock's readings.
 
 ## Rules that must always hold

@@ -126,7 +126,7 @@ fn main() {
 
 If none of your usual lines restricts both fields, you get those same lines. Otherwise a period may get some more, and the wrong minutes are those of the lines that you're given. A year or less still always works.
 
-The option can get a schedule refused for all time, or for a longer period. You're never given a line for days of the month and another for weekdays at the same time in the same month, since your job would start twice in a year when they meet. So the schedule above has no lines for all time, and from 2027-01-01 its `latest_last` is 2028-01-02.
+The option can get a schedule refused for all time, or for a longer period. You're never given a line for days of the month and another for weekdays at the same time in the same month, since your job would start twice in a year when they meet. So the schedule above has no lines for all time, and from 2027-01-01 its `latest_last` is 2028-01-02. A `PeriodRefusal` has the option in its `fields`, and its sentence then begins "no cron lines with one day field are exact for the whole period without ever starting the job twice".
 
 Where the day fields are the problem, `cron_lines_with(:one_day_field)` fails with a `DayFieldRefusal`, which also takes the place of `:needs_both_day_fields`. It prints as a sentence and holds the dates that show the problem. The other three reasons are still a `Refusal`.
 

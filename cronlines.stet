@@ -433,6 +433,7 @@ pub fn Schedule.cron_lines_for(
 
   claim (fails ReversedDates(_)) == (last < first)
   claim (fails PeriodRefusal(_)) == @has_clash_with(fields, first, last)
+  claim if fails PeriodRefusal(reason) { reason.fields == fields }
   claim if fails PeriodRefusal(reason) {
     reason.first == first and first <= reason.latest_last and every other: Date {
       @has_clash_with(fields, first, other) == (other > reason.latest_last)

@@ -16,13 +16,19 @@ pub data Period { first: Date, last: Date }
 
 pub spec fn Period.has(self, date: Date) -> Bool { @first <= date <= @last }
 
-// No lines are exact over the period. Some are from `first` through `latest_last`.
-pub data PeriodRefusal { first: Date, latest_last: Date }
+// No lines that keep to `fields` will do for the period. Some do from `first` through
+// `latest_last`.
+pub data PeriodRefusal { first: Date, latest_last: Date, fields: DayFields = :both_day_fields }
 
 pub PeriodRefusal is Shown {
   fn text(self) -> Text {
-    "no cron lines are exact for the whole period: from {@first}, the latest last date is "
-      + "{@latest_last}"
+    problem = match @fields {
+      :both_day_fields => "no cron lines are exact for the whole period"
+      :one_day_field => "no cron lines with one day field are exact for the whole period without "
+        + "ever starting the job twice"
+    }
+
+    "{problem}: from {@first}, the latest last date is {@latest_last}"
   }
 }
 
@@ -53,10 +59,10 @@ pub spec fn Period.shows(self, clash: DayClash, rule: Rule) -> Bool {
     and @has(clash.skips_same_weekday)
 }
 
-// Says whether the periods from the refusal's first date that clash are just those that end too
-// late.
+// Says whether the refusal is for these day fields, and the periods from its first date that clash
+// are just those that end too late.
 pub spec fn is_true(refusal: PeriodRefusal, rule: Rule, fields: DayFields) -> Bool {
-  refusal.first <= refusal.latest_last and every last: Date {
+  refusal.fields == fields and refusal.first <= refusal.latest_last and every last: Date {
     Period { first: refusal.first, last }.has_clash(rule, fields) == (last > refusal.latest_last)
   }
 }
@@ -120,7 +126,7 @@ fn add_sample(edit samples: TimesByDate, rule: Rule, fields: DayFields, so_far: 
   }
 
   proof reachable_samples_rule_out_a_clash(so_far, samples, rule, fields)
-  too_long = PeriodRefusal { first: so_far.first, latest_last: so_far.last }
+  too_long = PeriodRefusal { first: so_far.first, latest_last: so_far.last, fields }
   seen_as = CronDate.of(date)
 
   // If there's a sample already, it's of a date that cron can't tell from this one.
