@@ -164,6 +164,6 @@ These are only tested:
 - **[The rule for blame](#which-part-is-blamed) finds the real cause** where crews share out the work or one has a day off, where an interval is joined with its own multiple, and where dates that change nothing fall on a drift. It has the limit given there, and a schedule may have other causes too.
 
 ## Speed
-An ordinary schedule takes a few milliseconds, and one with different random times on every date about half a second. There's no limit on the number of parts, and the time grows in step with it: 1,000 take a tenth of a second, and 200,000 up to three minutes and 200 MB. A schedule that you use several times in another only counts once. The slow case is a schedule that hides several drifting intervals, as the `every(5h)` example hides one. Each day of the 10,000 years may then be checked against each part, which takes about 3 seconds for four parts, and half a minute for 900.
+An ordinary schedule takes a few milliseconds, and one with different random times on every date about half a second. There's no limit on the number of parts, and the time grows in step with it: 1,000 take a tenth of a second, and 200,000 up to three minutes and 200 MB. A schedule that you use several times in another only counts once. The slow case is a schedule that hides several drifting intervals, as the `every(5h)` example hides one. Each day of the 10,000 years may then be checked against each part, which takes about 3 seconds for four parts, and half a minute for 900. A refusal that has 20,000 intervals to choose among takes 10 seconds.
 
-A year's lines for workdays with 30 holidays take about 10 milliseconds, whether or not the holidays are past, and lines for 8,000 years about 30. Each year in which a schedule names a date is checked against each part. So put many dates in one list: all 3.6 million take half a second that way, while 1,000 separate parts in 1,000 different years take 5 seconds. With `:one_day_field`, a period whose usual lines won't do is fitted twice, which takes about 30 milliseconds for an ordinary year, and half a minute for 100,000 parts.
+A year's lines for workdays with 30 holidays take about 10 milliseconds, whether or not the holidays are past, and lines for 8,000 years about 35. A job that runs in every minute of the day takes about 70. Each year in which a schedule names a date is checked against each part. So put many dates in one list: all 3.6 million take half a second that way, while 1,000 separate parts in 1,000 different years take 5 seconds. With `:one_day_field`, a period whose usual lines won't do is fitted twice, which takes about 15 milliseconds for an ordinary year, and half a minute for 100,000 parts.

@@ -32,6 +32,7 @@ spec fn is_fit(products: [Product], samples: TimesByDate) -> Bool {
     }
 }
 
+// Says whether one day field can pick out the products' dates, for each time in each month.
 spec fn need_one_field(products: [Product]) -> Bool {
   every date: CronDate, a: CronDate, b: CronDate, at: Time {
     if is_crossing(date, a, b) and holders(products, a, at) > 0 and holders(products, b, at) > 0 {
@@ -54,6 +55,7 @@ pub fn fewest_products(samples: TimesByDate, fields: DayFields) -> List<Product>
       fits.push_unique(products(samples, fields, prefers_weekdays))
     }
 
+    // Usual lines are kept if they suit the option, so they mustn't be more than it would find.
     fits.push_unique(products(samples, :one_day_field, prefers_weekdays))
   }
 
