@@ -37,6 +37,10 @@ A schedule is a set of minutes on the clock that cron runs by. Windows and days 
 | `dates_through(first, last)` | The whole days of a run, including both ends. |
 | `a.plus(b)`, `a.during(b)`, `a.except(b)` | Those in either, in both, or only in the first. |
 
+Two things may surprise you:
+- **`every_other_week` also fires before its date.** The date only lines the weeks up, and the same goes for `every` and `repeating`, since cron can't wait for a date. To stop the earlier runs, narrow the schedule with `.during(dates_through(first, last))`, and ask for [lines for a period](#lines-for-a-period). They're then left out within that period.
+- **A night window on workdays runs early on Monday, and stops at midnight on Friday.** A minute belongs to its own calendar day, so hourly from 22:00 to 06:00 on workdays is `0 0-5,22,23 * * 1-5`. For Friday night through to Saturday morning, use `weekly_between`.
+
 An interval or a length that isn't a positive whole number of minutes fails with `InvalidDuration`. A run or a period whose last date is before its first fails with `ReversedDates`. Dates are `time.Date`s.
 
 `schedule.cron_lines()` returns a list of `Line`, each of which prints as five fields. They use only numbers, `*`, lists, ranges and steps. Both a schedule and a line have `fires_at(date, time)`.
