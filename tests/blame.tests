@@ -61,6 +61,12 @@ test "of two intervals that agree on the refusal's weekday, the shorter is blame
   expect_blamed(every(48h).during(every(14 * 24h)), "an interval of 2 days")
 }
 
+test "a date is blamed before an interval that has just the same minutes" {
+  listed = dates([date("2027-03-15")])
+  only_once = repeating(24h, 24h * 366 * 20_000, Time(0), date("2027-03-15"))
+  expect_blamed(each(listed.plus(only_once), only_once.plus(listed)), "cron has no year field")
+}
+
 test "a crew's day off is shown beside a date that the same crew works" {
   ours = every_other_week(date("2027-01-04"))
   theirs = every_other_week(date("2027-01-11")).except(dates([date("2027-03-26")]))

@@ -101,6 +101,13 @@ test "a window can span the weekend" {
   expect texts(weekly_between(:sunday, Time(9), :sunday, Time(9))) == ["* * * * *"]
 }
 
+test "a night window on workdays keeps to their calendar days, and a weekly window doesn't" {
+  expect texts(every_between(1h, Time(22), Time(6)).during(weekdays(workdays)))
+    == ["0 0-5,22,23 * * 1-5"]
+  expect texts(every(1h).during(weekly_between(:friday, Time(22), :saturday, Time(6))))
+    == ["0 0-5 * * 6", "0 22,23 * * 5"]
+}
+
 test "a repeating window is expressed when it keeps to the week" {
   expect texts(repeating(10m, 30m, Time(0, 25), date("2027-01-07"))) == ["0-4,25-34,55-59 * * * *"]
   expect texts(repeating(96h, 168h, Time(0), date("2027-01-07"))) == ["* * * * 0,4-6"]
@@ -116,6 +123,12 @@ test "the last day of the month is expressed if February is settled" {
   last = at([Time(23)]).during(days_from_end([1]))
   expect texts(last.except(months([:february]))) == ["0 23 31 * *", "0 23 30 4,6,9,11 *"]
   expect texts(days_from_end([1]).plus(days([28])).during(months([:february]))) == ["* * 28,29 2 *"]
+}
+
+test "a count from the month's end is expressed if February is always too short for it" {
+  nine = at([Time(9)])
+  expect texts(nine.during(days_from_end([30]))) == ["0 9 2 1-7/2,8-12/2 *", "0 9 1 4,6,9,11 *"]
+  expect nine.during(days_from_end([29])).cron_lines() fails :depends_on_leap_year(_)
 }
 
 test "times are grouped by minute when that takes fewer lines than by hour" {

@@ -1,8 +1,8 @@
 // The lines that schedules get for a period, and how long they stay right.
 
 import cronlines {
-  PeriodLines, PeriodRefusal, ReversedDates, Schedule, Time, WrongMinute, at, between, dates,
-  dates_through, days, days_from_end, every, every_other_week, weekdays, workdays,
+  DayFields, PeriodLines, PeriodRefusal, ReversedDates, Schedule, Time, WrongMinute, at, between,
+  dates, dates_through, days, days_from_end, every, every_other_week, weekdays, workdays,
 }
 import ./helpers { date }
 
@@ -62,6 +62,25 @@ test "payroll every other Friday gets lines for a little over a year" {
   expect runs(lines_for(payroll(), "2027-01-01", "2028-01-06")) == paid
 }
 
+test "alternate weeks also fire before their date, unless they're narrowed to a run" {
+  fridays = at([Time(9)]).during(weekdays([:friday])).during(every_other_week(date("2027-03-01")))
+  expect texts(lines_for(fridays, "2027-01-01", "2027-03-31")) == ["0 9 8,22 1 *", "0 9 5,19 2,3 *"]
+
+  from_march = fridays.during(dates_through(date("2027-03-01"), date("9999-12-31")))
+  answer = lines_for(from_march, "2027-01-01", "2027-03-31")
+  expect texts(answer) == ["0 9 5,19 3 *"]
+  expect answer.wrong_before == extra("2026-03-19", Time(9))
+  expect answer.wrong_after == missed("2027-04-02", Time(9))
+}
+
+test "the first Monday of the month gets its dates for a quarter, with either option" {
+  schedule = at([Time(9)]).during(weekdays([:monday])).during(days([1, 2, 3, 4, 5, 6, 7]))
+  answer = schedule.cron_lines_for(date("2027-01-01"), date("2027-03-31"), each(DayFields.all))
+  expect texts(answer) == ["0 9 4 1 *", "0 9 1 2,3 *"]
+  expect answer.wrong_before == missed("2026-12-07", Time(9))
+  expect answer.wrong_after == missed("2027-04-05", Time(9))
+}
+
 test "workdays apart from holidays get a few lines for a year" {
   schedule = workdays_except(["2027-01-01", "2027-03-26", "2027-12-24"])
   answer = lines_for(schedule, "2027-01-01", "2027-12-31")
@@ -75,6 +94,15 @@ test "the last day of the month gets lines until a leap year" {
   expect runs(answer).size == 36
   expect answer.wrong_after == extra("2028-02-28", Time(23))
   expect latest_last(schedule, "2025-01-01", "2028-12-31") == "2028-02-27"
+}
+
+test "the last day of the month gets lines through 2100, which isn't a leap year" {
+  schedule = at([Time(23)]).during(days_from_end([1]))
+  answer = lines_for(schedule, "2097-01-01", "2103-12-31")
+  expect texts(answer) == ["0 23 31 * *", "0 23 28 2 *", "0 23 30 4,6,9,11 *"]
+  expect answer.wrong_before == missed("2096-02-29", Time(23))
+  expect answer.wrong_after == extra("2104-02-28", Time(23))
+  expect latest_last(schedule, "2097-01-01", "2104-12-31") == "2104-02-27"
 }
 
 test "a period's refusal gives its latest last date in a sentence" {
@@ -117,6 +145,11 @@ test "a schedule that has lines for all time gets those, even for a period with 
   answer = lines_for(workdays_except(["2027-12-25"]), "2027-12-25", "2027-12-25")
   expect texts(answer) == ["0 9 * * 1-5"]
   expect answer.wrong_before is none and answer.wrong_after is none
+}
+
+test "the comment on lines for all time says that they never go wrong" {
+  expect lines_for(every(90m), "2027-01-01", "2027-12-31").comment()
+    == "Before 2027-01-01 these lines never go wrong, and after 2027-12-31 they never go wrong."
 }
 
 test "an interval that drifts gets lines for a year" {

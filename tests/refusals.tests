@@ -102,3 +102,8 @@ test "an interval has to be whole minutes" {
   expect repeating(given, 1h, Time(9), date("2027-01-07")) fails InvalidDuration { .. }
   expect repeating(1h, given, Time(9), date("2027-01-07")) fails InvalidDuration { .. }
 }
+
+test "an interval that isn't whole minutes is named in a sentence" {
+  expect every(90s) fails error
+    and "{error}" == "cron counts in whole minutes from one up, so it can't use 90s"
+}
