@@ -1,6 +1,5 @@
 import zone
-
-fn date(text: Str) -> Date { Date.parse(text) else panic("not a date") }
+import /tests/helpers { date }
 
 fn at_nine(days: Values, weekdays: Values) -> Line {
   months = Field.month.all_values()

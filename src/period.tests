@@ -1,11 +1,7 @@
 import ./values { Values }
+import /tests/helpers { date }
 
-fn period(first: Str, last: Str) -> Period {
-  Period {
-    first: Date.parse(first) else panic("not a date"),
-    last: Date.parse(last) else panic("not a date"),
-  }
-}
+fn period(first: Str, last: Str) -> Period { Period { first: date(first), last: date(last) } }
 
 fn fridays() -> Rule { Rule.of(:weekdays(Values.only(5))) }
 

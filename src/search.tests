@@ -1,6 +1,5 @@
 import ./date_set { DateSet }
-
-fn date(text: Str) -> Date { Date.parse(text) else panic("not a date") }
+import /tests/helpers { date }
 
 // Searches for the listed dates, since nothing is expected on any.
 fn nearest(listed: [Str], side: Side, from: Str) -> Date? {

@@ -5,7 +5,7 @@ import cronlines {
   dates_through, every_between, months, weekdays, workdays,
 }
 import time { Date, Year }
-import ./helpers { date }
+import ./helpers { date, printed }
 
 fn seasonal_rota() -> Schedule {
   week = every_between(1h, Time(6), Time(16)).during(weekdays(workdays))
@@ -26,8 +26,7 @@ fn lines_for_2027(rota: Schedule, holiday: Str, fields: DayFields) -> PeriodLine
 
 test "a past holiday leaves a seasonal rota its three lines" {
   answer = lines_for_2027(seasonal_rota(), "2026-12-25", each(DayFields.all))
-  expect answer.lines.map(line => "{line}")
-    == ["0 6-15 * * 1-5", "*/10 7-17 * 3-12/3 0", "*/30 12-19 * 4-9 6"]
+  expect printed(answer.lines) == ["0 6-15 * * 1-5", "*/10 7-17 * 3-12/3 0", "*/30 12-19 * 4-9 6"]
   expect answer.wrong_before
     == WrongMinute { date: date("2026-12-25"), at: Time(15), mistake: :extra_run }
   expect answer.wrong_after is none
@@ -89,5 +88,5 @@ test "allowing both day fields never costs a rota lines" (shifts: [Shift; 3], of
 test "holidays that leave lines for all time get those, even if a year could do with fewer" {
   leap_days = List.filled_by(10_000, year => Date.of(year, 2, 29)).filter_map(day => day)
   answer = at([Time(9)]).except(dates(leap_days)).cron_lines_for(first_day(2027), last_day(2027))
-  expect answer.lines.map(line => "{line}") == ["0 9 * 1,3-12 *", "0 9 1-28 2 *"]
+  expect printed(answer.lines) == ["0 9 * 1,3-12 *", "0 9 1-28 2 *"]
 }

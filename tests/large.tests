@@ -2,7 +2,7 @@
 
 import cronlines { Month, Time, at, between, dates, every, weekdays, workdays, yearly }
 import random
-import ./helpers { date, texts }
+import ./helpers { date, printed, texts }
 
 test "a schedule with different random times on every date is expressed" {
   set_time_limit(120s)
@@ -23,7 +23,7 @@ test "hidden intervals that make every year different are followed to the end" {
   set_time_limit(120s)
 
   schedule = every(1h).plus(every(10_007h)).plus(every(10_009h))
-  expect schedule.cron_lines().map(line => "{line}") == ["0 * * * *"]
+  expect texts(schedule) == ["0 * * * *"]
 }
 
 test "a schedule that's used twice in each of 20 changes is expressed" {
@@ -41,7 +41,7 @@ test "thirty holidays that are all past leave one line, which never goes wrong a
   holidays = date("2026-12-01").through(date("2026-12-30"))
   schedule = at([Time(9)]).during(weekdays(workdays)).except(dates(holidays))
   answer = schedule.cron_lines_for(date("2027-01-01"), date(each("2027-12-31", "9999-12-31")))
-  expect answer.lines.map(line => "{line}") == ["0 9 * * 1-5"]
+  expect printed(answer.lines) == ["0 9 * * 1-5"]
   expect answer.wrong_before?.date == date("2026-12-30") and answer.wrong_after is none
 }
 

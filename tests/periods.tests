@@ -4,13 +4,7 @@ import cronlines {
   DayFields, PeriodLines, PeriodRefusal, ReversedDates, Schedule, Time, WrongMinute, at, between,
   dates, dates_through, days, days_from_end, every, every_other_week, weekdays, workdays,
 }
-import ./helpers { date }
-
-fn lines_for(schedule: Schedule, first: Str, last: Str) -> PeriodLines {
-  schedule.cron_lines_for(date(first), date(last))
-}
-
-fn texts(answer: PeriodLines) -> List<Text> { answer.lines.map(line => "{line}") }
+import ./helpers { date, latest_last, lines_for, printed, texts_for }
 
 // Lists each time that a line runs in the period.
 fn runs(answer: PeriodLines) -> List<Text> {
@@ -35,14 +29,6 @@ fn extra(day: Str, now: Time) -> WrongMinute {
   WrongMinute { date: date(day), at: now, mistake: :extra_run }
 }
 
-fn latest_last(schedule: Schedule, first: Str, last: Str) -> Text {
-  answer = lines_for(schedule, first, last) catch PeriodRefusal(refusal) {
-    return "{refusal.latest_last}"
-  }
-
-  panic("it wasn't refused, and gave {answer.lines}")
-}
-
 fn payroll() -> Schedule {
   at([Time(6)]).during(weekdays([:friday])).during(every_other_week(date("2027-01-04")))
 }
@@ -64,11 +50,11 @@ test "payroll every other Friday gets lines for a little over a year" {
 
 test "alternate weeks also fire before their date, unless they're narrowed to a run" {
   fridays = at([Time(9)]).during(weekdays([:friday])).during(every_other_week(date("2027-03-01")))
-  expect texts(lines_for(fridays, "2027-01-01", "2027-03-31")) == ["0 9 8,22 1 *", "0 9 5,19 2,3 *"]
+  expect texts_for(fridays, "2027-01-01", "2027-03-31") == ["0 9 8,22 1 *", "0 9 5,19 2,3 *"]
 
   from_march = fridays.during(dates_through(date("2027-03-01"), date("9999-12-31")))
   answer = lines_for(from_march, "2027-01-01", "2027-03-31")
-  expect texts(answer) == ["0 9 5,19 3 *"]
+  expect printed(answer.lines) == ["0 9 5,19 3 *"]
   expect answer.wrong_before == extra("2026-03-19", Time(9))
   expect answer.wrong_after == missed("2027-04-02", Time(9))
 }
@@ -76,7 +62,7 @@ test "alternate weeks also fire before their date, unless they're narrowed to a 
 test "the first Monday of the month gets its dates for a quarter, with either option" {
   schedule = at([Time(9)]).during(weekdays([:monday])).during(days([1, 2, 3, 4, 5, 6, 7]))
   answer = schedule.cron_lines_for(date("2027-01-01"), date("2027-03-31"), each(DayFields.all))
-  expect texts(answer) == ["0 9 4 1 *", "0 9 1 2,3 *"]
+  expect printed(answer.lines) == ["0 9 4 1 *", "0 9 1 2,3 *"]
   expect answer.wrong_before == missed("2026-12-07", Time(9))
   expect answer.wrong_after == missed("2027-04-05", Time(9))
 }
@@ -90,7 +76,7 @@ test "workdays apart from holidays get a few lines for a year" {
 test "the last day of the month gets lines until a leap year" {
   schedule = at([Time(23)]).during(days_from_end([1]))
   answer = lines_for(schedule, "2025-01-01", "2027-12-31")
-  expect texts(answer) == ["0 23 31 * *", "0 23 28 2 *", "0 23 30 4,6,9,11 *"]
+  expect printed(answer.lines) == ["0 23 31 * *", "0 23 28 2 *", "0 23 30 4,6,9,11 *"]
   expect runs(answer).size == 36
   expect answer.wrong_after == extra("2028-02-28", Time(23))
   expect latest_last(schedule, "2025-01-01", "2028-12-31") == "2028-02-27"
@@ -99,7 +85,7 @@ test "the last day of the month gets lines until a leap year" {
 test "the last day of the month gets lines through 2100, which isn't a leap year" {
   schedule = at([Time(23)]).during(days_from_end([1]))
   answer = lines_for(schedule, "2097-01-01", "2103-12-31")
-  expect texts(answer) == ["0 23 31 * *", "0 23 28 2 *", "0 23 30 4,6,9,11 *"]
+  expect printed(answer.lines) == ["0 23 31 * *", "0 23 28 2 *", "0 23 30 4,6,9,11 *"]
   expect answer.wrong_before == missed("2096-02-29", Time(23))
   expect answer.wrong_after == extra("2104-02-28", Time(23))
   expect latest_last(schedule, "2097-01-01", "2104-12-31") == "2104-02-27"
@@ -117,7 +103,7 @@ test "a period's refusal gives its latest last date in a sentence" {
 test "a single date gets one line, or none for a period that it isn't in" {
   schedule = at([Time(9)]).during(dates([date("2027-03-15")]))
   year = lines_for(schedule, "2027-01-01", "2027-12-31")
-  expect texts(year) == ["0 9 15 3 *"]
+  expect printed(year.lines) == ["0 9 15 3 *"]
   expect year.wrong_before == extra("2026-03-15", Time(9))
   expect year.wrong_after == extra("2028-03-15", Time(9))
   expect year.comment()
@@ -135,7 +121,7 @@ test "a single date gets one line, or none for a period that it isn't in" {
 test "a change freeze can span New Year" {
   schedule = at([Time(2)]).except(dates_through(date("2027-12-20"), date("2028-01-03")))
   answer = lines_for(schedule, "2027-07-01", "2028-06-30")
-  expect texts(answer) == ["0 2 4-31 1 *", "0 2 * 2-11 *", "0 2 1-19 12 *"]
+  expect printed(answer.lines) == ["0 2 4-31 1 *", "0 2 * 2-11 *", "0 2 1-19 12 *"]
   expect runs(answer).size == 351 and runs(answer).has("2028-02-29 02:00")
   expect answer.wrong_before == missed("2027-01-03", Time(2))
   expect answer.wrong_after == missed("2028-12-20", Time(2))
@@ -143,7 +129,7 @@ test "a change freeze can span New Year" {
 
 test "a schedule that has lines for all time gets those, even for a period with no runs" {
   answer = lines_for(workdays_except(["2027-12-25"]), "2027-12-25", "2027-12-25")
-  expect texts(answer) == ["0 9 * * 1-5"]
+  expect printed(answer.lines) == ["0 9 * * 1-5"]
   expect answer.wrong_before is none and answer.wrong_after is none
 }
 
@@ -163,14 +149,14 @@ test "a period can't end before it starts" {
 
 test "where either day field would do, the shorter is used, and a date wins a tie" {
   schedule = workdays_except(["2026-12-25"])
-  expect texts(lines_for(schedule, "2027-03-01", "2027-03-31")) == ["0 9 * 3 1-5"]
-  expect texts(lines_for(schedule, "2027-03-15", "2027-03-15")) == ["0 9 15 3 *"]
+  expect texts_for(schedule, "2027-03-01", "2027-03-31") == ["0 9 * 3 1-5"]
+  expect texts_for(schedule, "2027-03-15", "2027-03-15") == ["0 9 15 3 *"]
 }
 
 test "a long period can need both day fields" {
   schedule =
     at([Time(9)]).during(weekdays([:monday]).plus(days([1]))).except(dates([date("2026-01-01")]))
-  expect texts(lines_for(schedule, "2026-01-02", "9999-12-31")) == ["0 9 1 * 1"]
+  expect texts_for(schedule, "2026-01-02", "9999-12-31") == ["0 9 1 * 1"]
 }
 
 test "on a day with several wrong minutes, the one nearest the period is given" {
@@ -194,16 +180,16 @@ test "a wrong minute is found at either end of the calendar" {
 
 test "months that the period only just reaches share the others' line" {
   answer = lines_for(workdays_except(["2026-12-25"]), "2027-03-31", "2027-06-01")
-  expect texts(answer) == ["0 9 * 3-6 1-5"]
+  expect printed(answer.lines) == ["0 9 * 3-6 1-5"]
 }
 
 test "a month with no runs is left out, even where the line would do no harm in the period" {
   // The period starts on a Saturday and ends on a Sunday.
   answer = lines_for(workdays_except(["2026-12-25"]), "2027-02-27", "2027-05-02")
-  expect texts(answer) == ["0 9 * 3,4 1-5"]
+  expect printed(answer.lines) == ["0 9 * 3,4 1-5"]
 }
 
 test "both day fields are used where that saves lines" {
   wanted = weekdays([:monday]).plus(days([1])).except(dates([date("2026-01-01")]))
-  expect texts(lines_for(at([Time(9)]).during(wanted), "2027-01-01", "2027-12-31")) == ["0 9 1 * 1"]
+  expect texts_for(at([Time(9)]).during(wanted), "2027-01-01", "2027-12-31") == ["0 9 1 * 1"]
 }
