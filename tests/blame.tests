@@ -2,7 +2,7 @@
 
 import cronlines {
   DayFields, Schedule, Time, at, dates, dates_through, days_from_end, every, every_other_week,
-  months, repeating,
+  months, repeating, weekdays,
 }
 import time { Date }
 import ./helpers { date }
@@ -12,6 +12,11 @@ fn expect_blamed(schedule: Schedule, cause: Str) {
     and "{refusal}".starts_with(cause)
 }
 
+test "a refusal names the interval that's at fault" {
+  schedule = every(5h).except(every(1h)).plus(every(7h)).plus(every(25m, through: Time(0, 1)))
+  expect_blamed(schedule, "an interval of 25 minutes")
+}
+
 test "alternate weeks aren't blamed for one crew's days off" {
   days_off =
     each(dates([date("2027-03-26")]), dates_through(date("2027-12-20"), date("2028-01-03")))
@@ -19,6 +24,18 @@ test "alternate weeks aren't blamed for one crew's days off" {
   theirs = every_other_week(date("2027-01-11")).except(days_off)
   expect_blamed(at([Time(9)]).during(ours.plus(theirs)), "cron has no year field")
   expect_blamed(at([Time(9)]).during(theirs), "an interval of 14 days")
+}
+
+test "two crews who take turns aren't blamed for what's wrong with the work" {
+  ours = every_other_week(date("2027-01-04"))
+  theirs = every_other_week(date("2027-01-11"))
+  (work, cause) = each(
+    (every(5h), "an interval of 5 hours"),
+    (every(48h), "an interval of 2 days"),
+    (at([Time(23)]).during(days_from_end([1])), "the end of February"),
+  )
+
+  expect_blamed(ours.during(work).plus(theirs.during(work)), cause)
 }
 
 test "three crews with different turns aren't blamed for their work" {
@@ -31,6 +48,7 @@ test "three crews with different turns aren't blamed for their work" {
   )
 
   expect_blamed(work.during(a).plus(work.during(b)).plus(work.during(c)), cause)
+  expect_blamed(a.plus(b).plus(c).during(work), cause)
 }
 
 test "an exclusion that changes nothing isn't blamed" {
@@ -44,7 +62,27 @@ test "an exclusion that changes nothing isn't blamed" {
   expect_blamed(schedule, "an interval of 5 hours")
 }
 
-test "a longer interval that narrows a shorter one is blamed" {
+test "dates that change nothing aren't blamed, even if they're where a drift first shows" {
+  mondays = weekdays([:monday]).during(every_other_week(date("2027-01-04")))
+  same = mondays.except(dates([date("2024-01-01")])).plus(dates([date("2029-01-01")]))
+  expect_blamed(same, "an interval of 14 days")
+
+  (work, cause) =
+    each((every(5h), "an interval of 5 hours"), (days_from_end([1]), "the end of February"))
+
+  ours = dates_through(date("2024-01-01"), date("2027-12-31"))
+  expect_blamed(work.during(ours).plus(work.except(ours)), cause)
+}
+
+test "an interval that changes nothing isn't blamed for what a date does" {
+  holiday = every_other_week(date("2027-01-04")).during(dates([date("2029-01-01")]))
+  expect holiday.cron_lines() fails :no_year_field(_)
+  expect at([Time(9)]).except(holiday).cron_lines() fails :no_year_field(_)
+}
+
+test "a longer interval is blamed if it narrows a shorter one, and not if that covers it" {
+  expect_blamed(every(10h).plus(every(5h)), "an interval of 5 hours")
+  expect_blamed(every(5h).plus(every(10h)), "an interval of 5 hours")
   expect_blamed(every(5h).during(every(10h)), "an interval of 10 hours")
 }
 

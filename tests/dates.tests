@@ -1,9 +1,6 @@
 // Schedules that name calendar dates, and what they get for all time.
 
-import cronlines {
-  ReversedDates, Time, at, dates, dates_through, days_from_end, every, every_other_week, weekdays,
-  workdays,
-}
+import cronlines { ReversedDates, Time, at, dates, dates_through, weekdays, workdays }
 import time { Date }
 import ./helpers { date, reason, texts }
 
@@ -69,22 +66,4 @@ test "a date that's listed in every year needs no year field" {
 
   listed = List.filled_by(10_000, year => Date { year, month: 12, day: 25 })
   expect texts(dates(listed)) == ["* * 25 12 *"]
-}
-
-test "dates that change nothing aren't blamed, even if they're where a drift first shows" {
-  mondays = weekdays([:monday]).during(every_other_week(date("2027-01-04")))
-  same = mondays.except(dates([date("2024-01-01")])).plus(dates([date("2029-01-01")]))
-  expect reason(same).starts_with("an interval of 14 days")
-
-  (work, cause) =
-    each((every(5h), "an interval of 5 hours"), (days_from_end([1]), "the end of February"))
-
-  ours = dates_through(date("2024-01-01"), date("2027-12-31"))
-  expect reason(work.during(ours).plus(work.except(ours))).starts_with(cause)
-}
-
-test "an interval that changes nothing isn't blamed for what a date does" {
-  holiday = every_other_week(date("2027-01-04")).during(dates([date("2029-01-01")]))
-  expect holiday.cron_lines() fails :no_year_field(_)
-  expect at([Time(9)]).except(holiday).cron_lines() fails :no_year_field(_)
 }

@@ -47,38 +47,6 @@ test "the last day of every month is refused" {
       + "2029-02-28 but not on Wednesday 2024-02-28, and cron can't tell those dates apart"
 }
 
-test "a refusal names the interval that's at fault" {
-  schedule = every(5h).except(every(1h)).plus(every(7h)).plus(every(25m, through: Time(0, 1)))
-  expect reason(schedule).starts_with("an interval of 25 minutes")
-}
-
-test "two crews who take turns aren't blamed for what's wrong with the work" {
-  ours = every_other_week(date("2027-01-04"))
-  theirs = every_other_week(date("2027-01-11"))
-  (work, cause) = each(
-    (every(5h), "an interval of 5 hours"),
-    (every(48h), "an interval of 2 days"),
-    (at([Time(23)]).during(days_from_end([1])), "the end of February"),
-  )
-
-  expect reason(ours.during(work).plus(theirs.during(work))).starts_with(cause)
-}
-
-test "an interval that a shorter one covers isn't blamed" {
-  expect reason(every(10h).plus(every(5h))).starts_with("an interval of 5 hours")
-  expect reason(every(5h).plus(every(10h))).starts_with("an interval of 5 hours")
-  expect reason(every(5h).during(every(10h))).starts_with("an interval of 10 hours")
-}
-
-test "intervals that cover every week between them aren't blamed" {
-  week = 24h * 7
-  always = every_other_week(date("2027-01-04"))
-    .plus(repeating(week, week * 4, Time(0), date("2027-01-11")))
-    .plus(repeating(week, week * 4, Time(0), date("2027-01-25")))
-
-  expect reason(always.during(every(5h))).starts_with("an interval of 5 hours")
-}
-
 test "a repeating window is refused for its interval, and not for its length" {
   four_days_in_eight = repeating(96h, 192h, Time(6), date("2027-01-07"))
   expect reason(four_days_in_eight).starts_with("an interval of 8 days")
