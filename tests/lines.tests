@@ -1,9 +1,10 @@
 // The exact lines that some schedules give.
 
 import cronlines {
-  Time, at, between, days, days_from_end, every, every_between, every_other_week, repeating,
-  weekly_between, months, weekdays, workdays, yearly,
+  Time, at, between, dates, dates_through, days, days_from_end, every, every_between,
+  every_other_week, months, repeating, weekdays, weekly_between, workdays, yearly,
 }
+import time { Date }
 import ./helpers { date, texts }
 
 test "a yearly date is one line" {
@@ -22,6 +23,8 @@ test "a schedule that never fires has no lines" {
   expect texts(yearly(:february, 30)).is_empty()
   expect texts(weekdays(workdays).except(between(Time(0), Time(0)))).is_empty()
 }
+
+test "an empty list of dates never fires" { expect texts(dates([])).is_empty() }
 
 test "times that share their minutes or their hours share a line" {
   expect texts(at([Time(9), Time(17)])) == ["0 9,17 * * *"]
@@ -129,6 +132,23 @@ test "a count from the month's end is expressed if February is always too short 
   nine = at([Time(9)])
   expect texts(nine.during(days_from_end([30]))) == ["0 9 2 1-7/2,8-12/2 *", "0 9 1 4,6,9,11 *"]
   expect nine.during(days_from_end([29])).cron_lines() fails :depends_on_leap_year(_)
+}
+
+test "dates that change nothing cause no refusal" {
+  mornings = at([Time(9)]).during(weekdays(workdays))
+  expect texts(mornings.except(dates([date("2027-12-25")]))) == ["0 9 * * 1-5"]
+  expect texts(mornings.during(dates_through(date("0000-01-01"), date("9999-12-31"))))
+    == ["0 9 * * 1-5"]
+
+  freeze = dates_through(date("2027-12-20"), date("2028-01-03"))
+  expect texts(mornings.except(freeze).plus(mornings.during(freeze))) == ["0 9 * * 1-5"]
+}
+
+test "a date that's listed in every year needs no year field" {
+  set_time_limit(120s)
+
+  listed = List.filled_by(10_000, year => Date { year, month: 12, day: 25 })
+  expect texts(dates(listed)) == ["* * 25 12 *"]
 }
 
 test "times are grouped by minute when that takes fewer lines than by hour" {

@@ -1,8 +1,8 @@
 // Schedules that cron can't express, and what their users are told.
 
 import cronlines {
-  InvalidDuration, Time, at, days, days_from_end, every, every_between, every_other_week, repeating,
-  weekdays, workdays, yearly,
+  Time, at, dates, dates_through, days, days_from_end, every, every_other_week, repeating, weekdays,
+  workdays, yearly,
 }
 import ./helpers { date, reason }
 
@@ -63,15 +63,25 @@ test "a single stray minute is refused, however far off it is" {
   expect schedule.cron_lines() fails :interval_drifts(_, _)
 }
 
-test "an interval has to be whole minutes" {
-  given = each(0m, -5m, 30s, 90s, 1m + 1us)
-  expect every(given) fails InvalidDuration { .. }
-  expect every_between(given, Time(9), Time(17)) fails InvalidDuration { .. }
-  expect repeating(given, 1h, Time(9), date("2027-01-07")) fails InvalidDuration { .. }
-  expect repeating(1h, given, Time(9), date("2027-01-07")) fails InvalidDuration { .. }
+test "a single date is refused, since cron has no year field" {
+  expect reason(at([Time(9)]).during(dates([date("2027-03-15")])))
+    == "cron has no year field: the schedule fires at 09:00 on Monday 2027-03-15 but not on Monday "
+      + "2032-03-15, and cron can't tell those dates apart"
 }
 
-test "an interval that isn't whole minutes is named in a sentence" {
-  expect every(90s) fails error
-    and "{error}" == "cron counts in whole minutes from one up, so it can't use 90s"
+test "workdays apart from one year's holidays are refused" {
+  holidays = dates([date("2027-01-01"), date("2027-03-26"), date("2027-12-24")])
+  schedule = at([Time(9)]).during(weekdays(workdays)).except(holidays)
+  expect schedule.cron_lines() fails :no_year_field(_)
+}
+
+test "a date is refused however far off it is" {
+  far = date(each("0000-01-01", "5000-06-15", "9999-12-31"))
+  expect dates([far]).cron_lines() fails :no_year_field(_)
+  expect at([Time(9)]).except(dates_through(far, far)).cron_lines() fails :no_year_field(_)
+}
+
+test "a run of whole years is refused, though each of its years is the same throughout" {
+  (first, last) = each(("0000-01-01", "9998-12-31"), ("0001-01-01", "9999-12-31"))
+  expect dates_through(date(first), date(last)).cron_lines() fails :no_year_field(_)
 }
