@@ -1,10 +1,11 @@
-// The exact lines that some schedules give.
+// The exact lines that schedules get for all time.
 
 import cronlines {
   Time, at, between, dates, dates_through, days, days_from_end, every, every_between,
   every_other_week, months, repeating, weekdays, weekly_between, workdays, yearly,
 }
 import time { Date }
+import ./examples { friday_the_13th, the_1st_and_mondays, twice_a_month_and_mondays }
 import ./helpers { date, texts }
 
 test "a yearly date is one line" {
@@ -165,4 +166,27 @@ test "times are grouped by weekday when that takes fewer lines than by time" {
 test "times are grouped by month when that takes fewer lines than by day" {
   schedule = days([1, 2]).during(months([:may])).plus(days([2, 3]).during(months([:june])))
   expect texts(schedule) == ["* * 1,2 5 *", "* * 2,3 6 *"]
+}
+
+test "lines for all time that each have one day field are kept" {
+  expect texts(at([Time(9)]).during(weekdays(workdays)), :one_day_field) == ["0 9 * * 1-5"]
+  expect texts(every(90m), :one_day_field) == ["0 */3 * * *", "30 1-22/3 * * *"]
+  expect texts(twice_a_month_and_mondays(), :one_day_field) == ["0 6 1,15 * *", "0 7 * * 1"]
+  expect texts(at([Time(9)]).during(yearly(:february, 30)), :one_day_field).is_empty()
+}
+
+test "with one day field, one time of day can use each day field in a different month" {
+  schedule = yearly(:may, 1).plus(weekdays([:monday]).during(months([:june])))
+  expect texts(schedule, :one_day_field) == ["* * 1 5 *", "* * * 6 1"]
+}
+
+test "with one day field, a day that the month doesn't have needs no day field" {
+  schedule = days([31]).plus(weekdays([:monday]).during(months([:april])))
+  expect texts(schedule, :one_day_field) == ["* * 31 * *", "* * * 4 1"]
+}
+
+test "allowing both day fields is the same as giving no option" {
+  expect the_1st_and_mondays().cron_lines_with(:both_day_fields)
+    == the_1st_and_mondays().cron_lines()
+  expect friday_the_13th().cron_lines_with(:both_day_fields) fails :needs_both_day_fields(_)
 }

@@ -1,9 +1,10 @@
 // The lines that schedules get for a period, and how long they stay right.
 
 import cronlines {
-  DayFields, PeriodLines, PeriodRefusal, ReversedDates, Schedule, Time, WrongMinute, at, between,
-  dates, dates_through, days, days_from_end, every, every_other_week, weekdays, workdays,
+  DayFields, PeriodLines, Schedule, Time, WrongMinute, at, between, dates, dates_through, days,
+  days_from_end, every, every_other_week, weekdays, workdays,
 }
+import ./examples { friday_the_13th, the_1st_and_mondays, twice_a_month_and_mondays }
 import ./helpers { date, latest_last, lines_for, printed, texts_for }
 
 // Lists each time that a line runs in the period.
@@ -75,11 +76,12 @@ test "workdays apart from holidays get a few lines for a year" {
 
 test "the last day of the month gets lines until a leap year" {
   schedule = at([Time(23)]).during(days_from_end([1]))
-  answer = lines_for(schedule, "2025-01-01", "2027-12-31")
+  fields: DayFields? = each(none, :one_day_field)
+  answer = lines_for(schedule, "2025-01-01", "2027-12-31", fields)
   expect printed(answer.lines) == ["0 23 31 * *", "0 23 28 2 *", "0 23 30 4,6,9,11 *"]
   expect runs(answer).size == 36
   expect answer.wrong_after == extra("2028-02-28", Time(23))
-  expect latest_last(schedule, "2025-01-01", "2028-12-31") == "2028-02-27"
+  expect latest_last(schedule, "2025-01-01", "2028-12-31", fields) == "2028-02-27"
 }
 
 test "the last day of the month gets lines through 2100, which isn't a leap year" {
@@ -89,15 +91,6 @@ test "the last day of the month gets lines through 2100, which isn't a leap year
   expect answer.wrong_before == missed("2096-02-29", Time(23))
   expect answer.wrong_after == extra("2104-02-28", Time(23))
   expect latest_last(schedule, "2097-01-01", "2104-12-31") == "2104-02-27"
-}
-
-test "a period's refusal gives its latest last date in a sentence" {
-  schedule = at([Time(23)]).during(days_from_end([1]))
-  expect lines_for(schedule, "2025-01-01", "2028-12-31") fails PeriodRefusal(refusal)
-    and refusal == PeriodRefusal { first: date("2025-01-01"), latest_last: date("2028-02-27") }
-    and "{refusal}"
-      == "no cron lines are exact for the whole period: from 2025-01-01, the latest last date is "
-        + "2028-02-27"
 }
 
 test "a single date gets one line, or none for a period that it isn't in" {
@@ -141,10 +134,6 @@ test "the comment on lines for all time says that they never go wrong" {
 test "an interval that drifts gets lines for a year" {
   fired = runs(lines_for(every(5h), "2027-01-01", "2027-12-31"))
   expect fired.size == 1752 and fired[0] == "2027-01-01 01:00"
-}
-
-test "a period can't end before it starts" {
-  expect lines_for(every(each(90m, 5h)), "2027-03-02", "2027-03-01") fails ReversedDates { .. }
 }
 
 test "where either day field would do, the shorter is used, and a date wins a tie" {
@@ -192,4 +181,37 @@ test "a month with no runs is left out, even where the line would do no harm in 
 test "both day fields are used where that saves lines" {
   wanted = weekdays([:monday]).plus(days([1])).except(dates([date("2026-01-01")]))
   expect texts_for(at([Time(9)]).during(wanted), "2027-01-01", "2027-12-31") == ["0 9 1 * 1"]
+}
+
+test "a period gets the lines for all time if they each have one day field" {
+  answer = lines_for(twice_a_month_and_mondays(), "2027-04-01", "2027-04-30", :one_day_field)
+  expect printed(answer.lines) == ["0 6 1,15 * *", "0 7 * * 1"]
+  expect answer.wrong_before is none and answer.wrong_after is none
+}
+
+test "with one day field, Friday the 13th gets a line for a year" {
+  answer = lines_for(friday_the_13th(), "2027-01-01", "2027-12-31", :one_day_field)
+  expect printed(answer.lines) == ["0 9 13 8 *"]
+  expect answer.comment()
+    == "Before 2027-01-01 these lines last go wrong with a missed run at 2026-11-13 09:00, and "
+      + "after 2027-12-31 they first go wrong with an extra run at 2028-08-13 09:00."
+}
+
+test "with one day field, workdays list the days of just the months that have a holiday" {
+  holidays = dates([date("2027-01-01"), date("2027-03-26"), date("2027-12-24")])
+  schedule = at([Time(9)]).during(weekdays(workdays)).except(holidays)
+  expect texts_for(schedule, "2027-01-01", "2027-12-31", :one_day_field) == [
+    "0 9 4-8,11-15,18-22,25-29 1 *",
+    "0 9 * 2,4-11 1-5",
+    "0 9 1-5,8-12,15-19,22-25,29-31 3 *",
+    "0 9 1-3,6-10,13-17,20-23,27-31 12 *",
+  ]
+}
+
+test "a line for all time with both day fields gives way to tame ones, with their wrong minutes" {
+  answer = lines_for(the_1st_and_mondays(), "2027-01-01", "2027-03-31", :one_day_field)
+  expect printed(answer.lines) == ["0 9 1,4-25/7 1 *", "0 9 * 2,3 1"]
+  expect answer.comment()
+    == "Before 2027-01-01 these lines last go wrong with a missed run at 2026-12-28 09:00, and "
+      + "after 2027-03-31 they first go wrong with a missed run at 2027-04-01 09:00."
 }

@@ -1,13 +1,14 @@
 // Schedules that cron can't express, and what their users are told.
 
 import cronlines {
-  Time, at, dates, dates_through, days, days_from_end, every, every_other_week, repeating, weekdays,
-  workdays, yearly,
+  DayFieldRefusal, Time, at, dates, dates_through, days, days_from_end, every, every_other_week,
+  months, repeating, weekdays, workdays, yearly,
 }
-import ./helpers { date, reason }
+import ./examples { friday_the_13th, the_1st_and_mondays }
+import ./helpers { date, reason, texts }
 
 test "Friday the 13th is refused" {
-  expect reason(at([Time(9)]).during(weekdays([:friday])).during(days([13])))
+  expect reason(friday_the_13th())
     == "cron accepts either day field when both are restricted, but this schedule needs both to "
       + "match: it fires at 09:00 on Friday 2034-01-13, but not on Sunday 2030-01-13 or Friday "
       + "2027-01-01"
@@ -84,4 +85,30 @@ test "a date is refused however far off it is" {
 test "a run of whole years is refused, though each of its years is the same throughout" {
   (first, last) = each(("0000-01-01", "9998-12-31"), ("0001-01-01", "9999-12-31"))
   expect dates_through(date(first), date(last)).cron_lines() fails :no_year_field(_)
+}
+
+test "with one day field, Friday the 13th is refused, with no word of accepting either field" {
+  expect reason(friday_the_13th(), :one_day_field)
+    == "a line may restrict only one day field, but this schedule needs both to match: it fires at "
+      + "09:00 on Friday 2034-01-13, but not on Sunday 2030-01-13 or Friday 2027-01-01"
+}
+
+test "with one day field, the 1st and also Mondays is refused, since two lines would meet" {
+  expect reason(the_1st_and_mondays(), :one_day_field)
+    == "a line may restrict only one day field, but this schedule needs both, and a line for each "
+      + "would fire twice when they meet: it fires at 09:00 on Monday 2034-01-02 but not on Sunday "
+      + "2028-01-02, and on Sunday 2034-01-01 but not on Sunday 2028-01-02"
+}
+
+test "with one day field, a refusal's dates are in a month that needs both day fields" {
+  (listed, month) =
+    each((days([31]), 5), (every(1m).except(days([31])), 5), (yearly(:february, 29), 2))
+  schedule = listed.plus(weekdays([:monday])).during(months([:february, :april, :may]))
+  expect texts(schedule, :one_day_field) fails DayFieldRefusal(refusal)
+    and refusal.fires_on.month == month
+}
+
+test "with one day field, a refusal that's about the year is the same as without the option" {
+  schedule = each(every(5h), days_from_end([1]), dates([date("2027-03-15")]))
+  expect reason(schedule, :one_day_field) == reason(schedule)
 }
