@@ -1,11 +1,14 @@
 // Compares the package with a plain model of a schedule, and reads its lines with another cron.
 
 import cronlines {
-  DayClash, DayFieldRefusal, DayFields, DayOfMonth, Line, Month, PeriodLines, PeriodRefusal,
-  Refusal, Schedule, Time, Weekday, WrongMinute, YearClash,
+  DayClash, DayFieldRefusal, DayFields, DayOfMonth, Month, PeriodLines, PeriodRefusal, Refusal,
+  Schedule, Time, Weekday, WrongMinute, YearClash,
 }
 import time { Date }
 import zone
+import ./cron_reader {
+  expect_merged, have_one_day_field, hours_and_minutes, midnight_for_zone, run_count,
+}
 
 // Few numbers divide a week, so some intervals are made from its factors, and some nearly so.
 type Interval = minutes(Count) | weekly(Count) | fortnightly(Count)
@@ -131,12 +134,6 @@ fn is_between(now: Int, from: Int, until: Int) -> Bool {
   if from < until { from <= now < until } else { from <= now or now < until }
 }
 
-// zone's cron never fires in the very first minute of the year 0, even for `* * * * *`. So it's
-// asked about the year 400, whose calendar is the same.
-fn midnight_for_zone(date: Date) -> Moment {
-  (if date.year == 0 { Date { ..date, year: 400 } } else { date }).start_of_day()
-}
-
 // Tries every minute of one date, and a few times on each of the 400 days from it.
 fn expect_exact(wish: Wish, lines: [Text], start: Date) {
   crons = lines.map(line => zone.parse_cron(line))
@@ -222,32 +219,6 @@ fn expect_year_clash(wish: Wish, clash: YearClash, sentence: Str) {
     == (fires_on.month, fires_on.day, fires_on.weekday())
 }
 
-fn expect_merged(lines: [Text]) {
-  for field in 0..5 {
-    others = lines.map(line => {
-      var fields = line.words().list()
-      _ = fields.remove(field)
-      fields.join(" ")
-    })
-
-    expect Set.of(others).size == lines.size
-  }
-}
-
-// Returns the hours and the minutes of a line's text, as the other cron reads them.
-fn hours_and_minutes(line: Str) -> (List<Int>, List<Int>) {
-  [minutes, hours, ..] = line.words().list() else panic("a line has five fields")
-  (listed_by("0 {hours} * * *", 24, 1h), listed_by("{minutes} * * * *", 60, 1m))
-}
-
-fn listed_by(line: Str, count: Size, unit: Duration) -> List<Int> {
-  cron = zone.parse_cron(line)
-  utc = zone.Zone.new_utc()
-  List
-    .filled_by(count, value => Int(value))
-    .filter(value => cron.fires_exactly_at(utc, Moment.epoch() + unit * value))
-}
-
 fn expect_right_answer(wish: Wish, start: Date) {
   schedule = wish.schedule()
   lines = schedule.cron_lines() catch refusal { return expect_true_reason(wish, refusal) }
@@ -322,10 +293,6 @@ test "a rota by both gets exact lines or a true reason" (shifts: [Shift; 3], sta
   expect_right_answer(rota(shifts, by_weekday: true, by_day: true), start)
 }
 
-fn have_one_day_field(lines: [Line]) -> Bool {
-  lines.all(line => "{line}".words().list() is [_, _, "*", _, _] | [_, _, _, _, "*"])
-}
-
 fn expect_true_day_field_reason(wish: Wish, refusal: DayFieldRefusal) {
   DayFieldRefusal { at, fires_on, skips_same_day, also_fires_on, skips_same_weekday } = refusal
   expect wish.wants(fires_on, at) and not wish.wants(skips_same_day, at)
@@ -351,11 +318,6 @@ test "with one day field, a schedule gets its usual lines or a true reason" (
   }
 
   expect have_one_day_field(lines) and lines == schedule.cron_lines()
-}
-
-fn run_count(crons: [zone.Cron], date: Date, now: Time) -> Int {
-  utc = zone.Zone.new_utc()
-  crons.count(cron => cron.fires_exactly_at(utc, midnight_for_zone(date) + 1m * minute_of(now)))
 }
 
 fn all_times() -> List<Time> {
