@@ -4,7 +4,7 @@ import cronlines { DayFields, PeriodLines, PeriodRefusal, Time, WrongMinute }
 import time { Date }
 import zone
 import ./cron_reader { expect_merged, have_one_day_field, hours_and_minutes, run_count }
-import ./model { Day, Offset, Shift, Wish, all_times, is_impossible, minute_of, rota }
+import ./model { Day, Offset, RotaChange, Wish, all_times, is_impossible, minute_of, rota }
 
 // Walks away from one end of the period, for 800 days or up to the wrong minute on that side.
 fn expect_right_until(
@@ -124,7 +124,7 @@ test "any period gets exact lines or the latest last date" (
 }
 
 test "a rota with holidays and a freeze gets exact lines or the latest last date" (
-  shifts: [Shift; 3],
+  changes: [RotaChange; 3],
   holidays: List<Offset>,
   freeze: Offset,
   first: Offset,
@@ -136,7 +136,7 @@ test "a rota with holidays and a freeze gets exact lines or the latest last date
     :run(:near(freeze), :near(min(freeze + 14, 1500))),
   )
 
-  wish = Wish.except(rota(shifts, by_weekday: true, by_day: true), days_off)
+  wish = Wish.except(rota(changes, by_weekday: true, by_day: true), days_off)
   expect_right_period_answer(wish, Day.near(first).date(), length, drawn)
 }
 
@@ -150,7 +150,7 @@ test "with one day field, any period gets exact lines or the latest last date" (
 }
 
 test "with one day field, a rota with holidays gets exact lines or the latest last date" (
-  shifts: [Shift; 3],
+  changes: [RotaChange; 3],
   by_day: Bool,
   holidays: List<Offset>,
   first: Offset,
@@ -158,6 +158,6 @@ test "with one day field, a rota with holidays gets exact lines or the latest la
   drawn: Time,
 ) {
   days_off = Wish.dates(holidays.map(offset => Day.near(offset)))
-  wish = Wish.except(rota(shifts, by_weekday: true, by_day), days_off)
+  wish = Wish.except(rota(changes, by_weekday: true, by_day), days_off)
   expect_right_period_answer(wish, Day.near(first).date(), length, drawn, :one_day_field)
 }

@@ -4,7 +4,7 @@ import cronlines { DayClash, DayFieldRefusal, Refusal, Time, YearClash }
 import time { Date }
 import zone
 import ./cron_reader { expect_merged, have_one_day_field, hours_and_minutes, midnight_for_zone }
-import ./model { Count, Shift, Wish, rota }
+import ./model { Count, RotaChange, Wish, rota }
 
 // Tries every minute of one date, and a few times on each of the 400 days from it.
 fn expect_exact(wish: Wish, lines: [Text], start: Date) {
@@ -120,24 +120,24 @@ test "the first and last dates are right" {
 }
 
 test "a rota by weekday or by day of the month is never refused" (
-  shifts: [Shift; 4],
+  changes: [RotaChange; 4],
   by_weekday: Bool,
   start: Date,
 ) {
-  wish = rota(shifts, by_weekday, by_day: not by_weekday)
+  wish = rota(changes, by_weekday, by_day: not by_weekday)
   _ = wish.schedule().cron_lines()
   expect_right_answer(wish, start)
 }
 
-test "a rota by both gets exact lines or a true reason" (shifts: [Shift; 3], start: Date) {
-  expect_right_answer(rota(shifts, by_weekday: true, by_day: true), start)
+test "a rota by both gets exact lines or a true reason" (changes: [RotaChange; 3], start: Date) {
+  expect_right_answer(rota(changes, by_weekday: true, by_day: true), start)
 }
 
 test "with one day field, a schedule gets its usual lines or a true reason" (
   drawn: Wish,
-  shifts: [Shift; 3],
+  changes: [RotaChange; 3],
 ) {
-  wish = each(drawn, rota(shifts, by_weekday: true, by_day: true))
+  wish = each(drawn, rota(changes, by_weekday: true, by_day: true))
   schedule = wish.schedule()
   lines = schedule.cron_lines_with(:one_day_field) catch failure {
     return match failure {

@@ -146,7 +146,7 @@ pub fn Wish.interval(self) -> Duration? {
 }
 
 // Few of the schedules above need many lines. These add and remove windows on chosen dates.
-pub type Shift {
+pub type RotaChange {
   is_added: Bool,
   from: Time,
   until: Time,
@@ -155,17 +155,19 @@ pub type Shift {
   skipped_months: List<Month>,
 }
 
-pub fn rota(shifts: [Shift], by_weekday: Bool, by_day: Bool) -> Wish {
+pub fn rota(changes: [RotaChange], by_weekday: Bool, by_day: Bool) -> Wish {
   var wish = Wish.at([])
-  for shift in shifts {
+  for change in changes {
     dates = Wish.plus(
-      :weekdays(if by_weekday { shift.weekdays } else { [] }),
-      :days(if by_day { shift.days } else { [] }),
+      :weekdays(if by_weekday { change.weekdays } else { [] }),
+      :days(if by_day { change.days } else { [] }),
     )
 
-    part =
-      Wish.during(:between(shift.from, shift.until), :except(dates, :months(shift.skipped_months)))
-    wish = if shift.is_added { :plus(wish, part) } else { :except(wish, part) }
+    part = Wish.during(
+      :between(change.from, change.until),
+      :except(dates, :months(change.skipped_months)),
+    )
+    wish = if change.is_added { :plus(wish, part) } else { :except(wish, part) }
   }
 
   wish
