@@ -16,6 +16,7 @@ import ./src/cycle { Cycle, Span, minute_number, same_every_day }
 import ./src/date_set { DateSet }
 import ./src/day_fields { refusal_for_clash, refusal_for_line }
 import ./src/drift
+import ./src/firing
 import ./src/line
 import ./src/meaning { is_whole_minutes, is_within, minute_of_day, minute_of_week }
 import ./src/merge
@@ -367,7 +368,7 @@ pub fn Schedule.cron_lines(self) -> List<Line> fails Refusal {
   }
 
   claim if succeeds {
-    every each in result { day_fields.needs_its_day_fields(each) }
+    every each in result { firing.needs_its_day_fields(each) }
   }
 
   claim if fails reason { @is_refused_for(reason) }

@@ -2,13 +2,10 @@
 // to pass, and still runs so that a build that skipped the proofs can't return wrong lines.
 
 import ./calendar { CronDate, Time }
+import ./firing { firings }
 import ./line { Line }
 import ./times { Times }
 import ./timetable { Timetable }
-
-pub spec fn firings(lines: [Line], date: CronDate, at: Time) -> Int {
-  lines.count(line => line.matches_date(date) and line.matches_time(at))
-}
 
 // Says whether one line fires at each wanted minute, and none at any other.
 pub fn is_exact(lines: [Line], wanted: Timetable) -> Bool {

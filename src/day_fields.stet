@@ -6,10 +6,12 @@
 part proofs/day_fields
 
 import time { Date }
-import ./audit { firings }
-import ./calendar { CronDate, DayOfMonth, Time, longest }
+import ./calendar { CronDate, Time, longest }
+import ./firing {
+  fill_every_crossing, firings, is_crossing, is_wrong_at, needs_its_day_fields, never_fire_together,
+  run_count,
+}
 import ./line { Line }
-import ./period_lines { is_wrong_at }
 import ./refusal { DayClash, named }
 import ./rule { Rule }
 import ./values { Value, Values }
@@ -29,7 +31,7 @@ pub fn DayFields.allows(self, lines: [Line]) -> Bool {
 pub spec fn DayFields.could_use(self, lines: [Line]) -> Bool {
   self is :both_day_fields
     or ((every line in lines { not line.restricts_both_day_fields() })
-      and every date: Date, at: Time { lines.count(line => line.fires_at(date, at)) <= 1 })
+      and never_fire_together(lines))
 }
 
 // Neither day field can pick out the schedule's dates by itself. It skips a date with the same day

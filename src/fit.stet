@@ -3,7 +3,8 @@
 part proofs/fit
 
 import ./calendar { CronDate, MonthNumber, Time, WeekdayNumber, minutes_per_day }
-import ./day_fields { DayFields, is_crossing }
+import ./day_fields { DayFields }
+import ./firing { is_crossing }
 import ./merge { are_apart, are_tidy }
 import ./needs { Needs }
 import ./period { are_reachable, can_be_fitted, one_field_reaches }

@@ -3,9 +3,9 @@
 part proofs/period_lines
 
 import time { Date }
-import ./audit { firings }
 import ./calendar { CronDate, Time }
 import ./day_fields { DayFieldRefusal, DayFields }
+import ./firing { firings, is_wrong_at, run_count }
 import ./fit
 import ./line { Line }
 import ./meaning { is_earlier }
@@ -37,10 +37,6 @@ pub table Mistake | phrase: Str {
 
 pub WrongMinute is Shown {
   fn text(self) -> Text { "{@mistake.phrase} at {@date} {@at}" }
-}
-
-pub spec fn run_count(lines: [Line], date: Date, at: Time) -> Int {
-  lines.count(line => line.fires_at(date, at))
 }
 
 // Says whether the answer keeps all its promises about when the lines fire.

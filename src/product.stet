@@ -2,10 +2,9 @@
 
 part proofs/product
 
-import ./audit { firings }
 import ./calendar { CronDate, DayOfMonth, MonthNumber, Time, longest }
-import ./day_fields { is_gap, needs_its_day_fields }
 import ./field { Field }
+import ./firing { firings, is_gap, needs_its_day_fields }
 import ./line { Line }
 import ./values { Values }
 

@@ -2,27 +2,6 @@
 
 part of day_fields
 
-// Says whether a line with both day fields has a month in which it skips a date, and which has one
-// of its days. `0 9 31 4 1` and `0 9 1-30 4 1` don't.
-pub spec fn needs_its_day_fields(line: Line) -> Bool {
-  not line.restricts_both_day_fields()
-    or any skipped: CronDate, day: DayOfMonth { is_gap(line, skipped, day) }
-}
-
-pub spec fn is_gap(line: Line, skipped: CronDate, day: Int) -> Bool {
-  line.months.has(skipped.month)
-    and not line.matches_date(skipped)
-    and line.days.has(day)
-    and day <= longest(skipped.month)
-}
-
-// Says whether a date has the day of one and the weekday of another, all in the same month.
-pub spec fn is_crossing(date: CronDate, same_day: CronDate, same_weekday: CronDate) -> Bool {
-  same_day.month == date.month == same_weekday.month
-    and same_day.day == date.day
-    and same_weekday.weekday == date.weekday
-}
-
 // Says whether the line fires on two of the reason's dates, and skips their crossing.
 pub spec fn is_true_of_line(reason: DayFieldRefusal, line: Line) -> Bool {
   DayFieldRefusal { at, fires_on, skips_same_day, also_fires_on, skips_same_weekday } = reason
@@ -37,12 +16,12 @@ pub spec fn is_true_of_line(reason: DayFieldRefusal, line: Line) -> Bool {
 // this one.
 pub proof fn no_other_line_fills_the_gap(lines: [Line], line: Line, reason: DayFieldRefusal) {
   require lines.has(line), is_true_of_line(reason, line)
-  require lines.count(each => each.fires_at(reason.fires_on, reason.at)) <= 1
-  require lines.count(each => each.fires_at(reason.also_fires_on, reason.at)) <= 1
+  require run_count(lines, reason.fires_on, reason.at) <= 1
+  require run_count(lines, reason.also_fires_on, reason.at) <= 1
 
-  claim lines.count(each => each.fires_at(reason.fires_on, reason.at)) == 1
-  claim lines.count(each => each.fires_at(reason.also_fires_on, reason.at)) == 1
-  claim lines.count(each => each.fires_at(reason.skips_same_day, reason.at)) == 0
+  claim run_count(lines, reason.fires_on, reason.at) == 1
+  claim run_count(lines, reason.also_fires_on, reason.at) == 1
+  claim run_count(lines, reason.skips_same_day, reason.at) == 0
 }
 
 // One run needs a line for weekdays and the other a line for days of the month, and those meet.
@@ -56,27 +35,18 @@ pub proof fn a_true_reason_rules_out(lines: [Line], rule: Rule, reason: DayField
 
   weekday = CronDate.of(reason.fires_on).weekday
   meeting = CronDate { ..CronDate.of(reason.also_fires_on), weekday }.example()
-  prove lines.count(line => line.fires_at(meeting, reason.at)) <= 1
-}
-
-// Says whether the lines fire at the crossing of any two dates on which they fire at the same time.
-pub spec fn fill_every_crossing(lines: [Line]) -> Bool {
-  every date: CronDate, a: CronDate, b: CronDate, at: Time {
-    if is_crossing(date, a, b) and firings(lines, a, at) > 0 and firings(lines, b, at) > 0 {
-      firings(lines, date, at) > 0
-    }
-  }
+  prove run_count(lines, meeting, reason.at) <= 1
 }
 
 // This is why merging needn't know of the option.
 pub proof fn lines_with_no_gap_have_one_field(lines: [Line], line: Line) {
   require lines.has(line), needs_its_day_fields(line), fill_every_crossing(lines)
-  require every date: Date, at: Time { lines.count(each => each.fires_at(date, at)) <= 1 }
+  require never_fire_together(lines)
 
   claim not line.restricts_both_day_fields()
 
   prove every date: Date, at: Time {
-    lines.count(each => each.fires_at(date, at)) == firings(lines, CronDate.of(date), at)
+    run_count(lines, date, at) == firings(lines, CronDate.of(date), at)
   }
 
   if line.restricts_both_day_fields() {

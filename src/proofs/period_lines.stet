@@ -25,10 +25,6 @@ pub proof fn a_clash_rules_out(lines: [Line], rule: Rule, dates: Period, fields:
   }
 }
 
-pub spec fn is_wrong_at(lines: [Line], rule: Rule, date: Date, at: Time) -> Bool {
-  (any line in lines { line.fires_at(date, at) }) != rule.wants(date, at)
-}
-
 pub proof fn true_lines_rule_out_a_clash(answer: PeriodLines, rule: Rule, fields: DayFields) {
   require is_true(answer, rule), fields.allows(answer.lines)
 
