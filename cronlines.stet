@@ -279,16 +279,16 @@ pub spec fn Schedule.wants(self, date: Date, now: Time) -> Bool { @rule.wants(da
 
 // Says whether the dates in a refusal show what it says that they do, and it names their cause.
 pub spec fn Schedule.is_refused_for(self, reason: Refusal) -> Bool {
-  refusal.is_true(reason, @rule)
+  refusal.explains(reason, @rule)
 }
 
 // Says whether the dates in a refusal show that neither day field can do by itself.
-pub spec fn Schedule.needs_both_day_fields(self, reason: DayFieldRefusal) -> Bool {
-  day_fields.is_true(reason, @rule)
+pub spec fn Schedule.defeats_each_field(self, reason: DayFieldRefusal) -> Bool {
+  day_fields.defeats_each_field(reason, @rule)
 }
 
-pub proof fn Schedule.a_need_for_both_rules_out(self, lines: [Line], reason: DayFieldRefusal) {
-  require @needs_both_day_fields(reason), DayFields.one_day_field.could_use(lines)
+pub proof fn Schedule.a_day_field_refusal_rules_out(self, lines: [Line], reason: DayFieldRefusal) {
+  require @defeats_each_field(reason), DayFields.one_day_field.could_use(lines)
 
   claim any date: Date, now: Time {
     (any each in lines { each.fires_at(date, now) }) != @wants(date, now)
@@ -306,7 +306,7 @@ pub spec fn Schedule.has_drifting_interval(self, minutes: Int) -> Bool {
 // Says whether the lines never fire twice in a minute, are exact from one wrong minute to the
 // other, which are outside the period, and make the mistakes that those two name.
 pub spec fn Schedule.is_kept_by(self, answer: PeriodLines) -> Bool {
-  period_lines.is_true(answer, @rule)
+  period_lines.keeps_to(answer, @rule)
 }
 
 // Says whether the lines only fire at a time in a month if the schedule does so in their period.
@@ -368,7 +368,7 @@ pub fn Schedule.cron_lines(self) -> List<Line> fails Refusal {
   }
 
   claim if succeeds {
-    every each in result { firing.needs_its_day_fields(each) }
+    every each in result { firing.has_a_star_or_a_gap(each) }
   }
 
   claim if fails reason { @is_refused_for(reason) }
@@ -394,7 +394,7 @@ pub fn Schedule.cron_lines_with(self, fields: DayFields) -> List<Line>
   claim if succeeds { @cron_lines() returns usual and result == usual }
   claim if fails Refusal(reason) { @cron_lines() fails usual and reason == usual }
   claim if fails DayFieldRefusal(reason) {
-    fields is :one_day_field and @needs_both_day_fields(reason)
+    fields is :one_day_field and @defeats_each_field(reason)
   }
 
   claim never panics

@@ -125,7 +125,7 @@ pub proof fn no_lines_with_one_day_field_fit_a_refused_schedule(schedule: Schedu
 
   no_lines_fit_a_refused_schedule(schedule, lines)
   if schedule.cron_lines_with(:one_day_field) fails DayFieldRefusal(reason) {
-    schedule.a_need_for_both_rules_out(lines, reason)
+    schedule.a_day_field_refusal_rules_out(lines, reason)
   }
 }
 

@@ -7,7 +7,7 @@ import time { Date }
 import ./calendar { CronDate, Time, minutes_per_week }
 import ./cycle { Cycle, minute_number, whole_intervals_keep_the_phase }
 import ./part { Part }
-import ./refusal { Refusal, YearClash, is_true }
+import ./refusal { Refusal, YearClash, explains }
 import ./rule { Rule }
 import ./times { Times }
 
@@ -22,7 +22,7 @@ spec fn Suspect.is_in(self, rule: Rule) -> Bool {
 pub fn refusal_for(rule: Rule, first: YearClash) -> Refusal {
   proved require first.is_in(rule)
 
-  claim is_true(result, rule)
+  claim explains(result, rule)
 
   alike = CronDate.of(first.fires_on).real_dates()
   Suspect { part, clash } = likeliest(suspects_among(alike, rule, first), rule, alike.sorted())

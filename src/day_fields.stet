@@ -8,7 +8,7 @@ part proofs/day_fields
 import time { Date }
 import ./calendar { CronDate, Time, longest }
 import ./firing {
-  fill_every_crossing, firings, is_crossing, is_wrong_at, needs_its_day_fields, never_fire_together,
+  fill_every_crossing, firings, is_crossing, is_wrong_at, has_a_star_or_a_gap, never_fire_together,
   run_count,
 }
 import ./line { Line }
@@ -45,8 +45,8 @@ pub data DayFieldRefusal {
   skips_same_weekday: Date,
 }
 
-// Says whether the reason's dates show what it says that they do.
-pub spec fn is_true(reason: DayFieldRefusal, rule: Rule) -> Bool {
+// Says whether the reason's dates show that neither day field can do by itself.
+pub spec fn defeats_each_field(reason: DayFieldRefusal, rule: Rule) -> Bool {
   DayFieldRefusal { at, fires_on, skips_same_day, also_fires_on, skips_same_weekday } = reason
   rule.wants(fires_on, at)
     and rule.wants(also_fires_on, at)
@@ -81,9 +81,9 @@ pub fn refusal_for_clash(clash: DayClash) -> DayFieldRefusal {
 // Returns the refusal for a schedule that has this among its lines for all time. It gives a date
 // that the line skips, and the two that the line reaches if just the weekday or the day is changed.
 pub fn refusal_for_line(line: Line) -> DayFieldRefusal {
-  proved require line.restricts_both_day_fields(), needs_its_day_fields(line)
+  proved require line.restricts_both_day_fields(), has_a_star_or_a_gap(line)
 
-  claim is_true_of_line(result, line)
+  claim shows_a_gap_in(result, line)
   claim never panics
   claim terminates
 

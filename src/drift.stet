@@ -3,7 +3,7 @@
 import time { Date, Year }
 import ./blame
 import ./calendar { CronDate, Time, first_example_year, year_count }
-import ./refusal { Refusal, YearClash, is_true }
+import ./refusal { Refusal, YearClash, explains }
 import ./rule { Rule }
 import ./timetable { Timetable }
 import ./years { YearKind, YearKinds, like_years_have_twins }
@@ -41,7 +41,7 @@ proof fn like_years_agree(
 pub fn check_every_year(rule: Rule, wanted: Timetable) fails Refusal {
   proved require wanted.is_taken_from(rule)
 
-  claim if fails reason { is_true(reason, rule) }
+  claim if fails reason { explains(reason, rule) }
   claim if succeeds {
     every date: Date, at: Time { rule.wants(date, at) == wanted.on(CronDate.of(date)).has(at) }
   }
@@ -77,7 +77,7 @@ pub fn check_every_year(rule: Rule, wanted: Timetable) fails Refusal {
 fn check_year(rule: Rule, wanted: Timetable, year: Year) fails Refusal {
   proved require wanted.is_taken_from(rule)
 
-  claim if fails reason { is_true(reason, rule) }
+  claim if fails reason { explains(reason, rule) }
   claim if succeeds { agrees_in(rule, wanted, year) }
 
   for month in 1..13 {
@@ -96,7 +96,7 @@ fn check_year(rule: Rule, wanted: Timetable, year: Year) fails Refusal {
 fn check_date(rule: Rule, wanted: Timetable, date: Date) fails Refusal {
   proved require wanted.is_taken_from(rule)
 
-  claim if fails reason { is_true(reason, rule) }
+  claim if fails reason { explains(reason, rule) }
   claim if succeeds { agrees_on(rule, wanted, date) }
 
   seen_as = CronDate.of(date)

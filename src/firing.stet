@@ -23,9 +23,9 @@ pub spec fn is_wrong_at(lines: [Line], rule: Rule, date: Date, at: Time) -> Bool
   (any line in lines { line.fires_at(date, at) }) != rule.wants(date, at)
 }
 
-// Says whether a line with both day fields has a month in which it skips a date, and which has one
-// of its days. `0 9 31 4 1` and `0 9 1-30 4 1` don't.
-pub spec fn needs_its_day_fields(line: Line) -> Bool {
+// Says whether a line has `*` in a day field, or else a month in which it skips a date, and which
+// has one of its days. `0 9 31 4 1` and `0 9 1-30 4 1` don't, and one day field would do for each.
+pub spec fn has_a_star_or_a_gap(line: Line) -> Bool {
   not line.restricts_both_day_fields()
     or any skipped: CronDate, day: DayOfMonth { is_gap(line, skipped, day) }
 }

@@ -34,7 +34,7 @@ spec fn is_fit(products: [Product], samples: TimesByDate) -> Bool {
 }
 
 // Says whether one day field can pick out the products' dates, for each time in each month.
-spec fn need_one_field(products: [Product]) -> Bool {
+spec fn hold_every_crossing(products: [Product]) -> Bool {
   every date: CronDate, a: CronDate, b: CronDate, at: Time {
     if is_crossing(date, a, b) and holders(products, a, at) > 0 and holders(products, b, at) > 0 {
       holders(products, date, at) > 0
@@ -48,7 +48,7 @@ pub fn fewest_products(samples: TimesByDate, fields: DayFields) -> List<Product>
   proved require can_be_fitted(samples, fields)
 
   claim is_fit(result, samples)
-  claim if fields is :one_day_field { need_one_field(result) }
+  claim if fields is :one_day_field { hold_every_crossing(result) }
 
   var fits = List<List<Product>>()
   for prefers_weekdays in [false, true] {
@@ -68,7 +68,9 @@ fn products(samples: TimesByDate, fields: DayFields, prefers_weekdays: Bool) -> 
   proved require are_reachable(samples)
 
   claim is_fit(result, samples)
-  claim if fields is :one_day_field and can_be_fitted(samples, fields) { need_one_field(result) }
+  claim if fields is :one_day_field and can_be_fitted(samples, fields) {
+    hold_every_crossing(result)
+  }
 
   // With `List.filled_by` here, no lemma could call `cron_lines_for`.
   var by_minute = List<[Days; 13]>()

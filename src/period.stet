@@ -33,19 +33,19 @@ pub PeriodRefusal is Shown {
 }
 
 // Says whether the period has a run that neither day field can reach without bringing in a date
-// that's skipped. One skipped date may rule out both. With one day field, it's enough that each
-// field fails to reach some run at the same time in the same month.
+// that's skipped. One skipped date may rule out both. With one day field, a lesser clash is enough.
 pub spec fn Period.has_clash(self, rule: Rule, fields: DayFields) -> Bool {
   (any clash: DayClash { @shows(clash, rule) })
-    or (fields is :one_day_field and @needs_both_fields(rule))
+    or (fields is :one_day_field and @has_one_field_clash(rule))
 }
 
-pub spec fn Period.needs_both_fields(self, rule: Rule) -> Bool {
-  any reason: DayFieldRefusal { @shows_need(reason, rule) }
+// Says whether each day field fails to reach some run, at the same time in the same month.
+pub spec fn Period.has_one_field_clash(self, rule: Rule) -> Bool {
+  any reason: DayFieldRefusal { @shows_one_field_clash(reason, rule) }
 }
 
-pub spec fn Period.shows_need(self, reason: DayFieldRefusal, rule: Rule) -> Bool {
-  day_fields.is_true(reason, rule)
+pub spec fn Period.shows_one_field_clash(self, reason: DayFieldRefusal, rule: Rule) -> Bool {
+  day_fields.defeats_each_field(reason, rule)
     and @has(reason.fires_on)
     and @has(reason.skips_same_day)
     and @has(reason.also_fires_on)
@@ -61,7 +61,7 @@ pub spec fn Period.shows(self, clash: DayClash, rule: Rule) -> Bool {
 
 // Says whether the refusal is for these day fields, and the periods from its first date that clash
 // are just those that end too late.
-pub spec fn is_true(refusal: PeriodRefusal, rule: Rule, fields: DayFields) -> Bool {
+pub spec fn gives_latest_last(refusal: PeriodRefusal, rule: Rule, fields: DayFields) -> Bool {
   refusal.fields == fields and refusal.first <= refusal.latest_last and every last: Date {
     Period { first: refusal.first, last }.has_clash(rule, fields) == (last > refusal.latest_last)
   }
@@ -87,7 +87,9 @@ pub fn Period.samples(self, rule: Rule, fields: DayFields) -> TimesByDate fails 
 
   claim if succeeds { not @has_clash(rule, fields) }
   claim if fails refusal {
-    refusal.first == @first and refusal.latest_last < @last and is_true(refusal, rule, fields)
+    refusal.first == @first
+      and refusal.latest_last < @last
+      and gives_latest_last(refusal, rule, fields)
   }
 
   kinds = YearKinds.of(rule)
@@ -122,7 +124,9 @@ fn add_sample(edit samples: TimesByDate, rule: Rule, fields: DayFields, so_far: 
   }
 
   claim if fails refusal {
-    refusal.first == so_far.first and refusal.latest_last < date and is_true(refusal, rule, fields)
+    refusal.first == so_far.first
+      and refusal.latest_last < date
+      and gives_latest_last(refusal, rule, fields)
   }
 
   proof reachable_samples_rule_out_a_clash(so_far, samples, rule, fields)
@@ -139,7 +143,7 @@ fn add_sample(edit samples: TimesByDate, rule: Rule, fields: DayFields, so_far: 
   proof an_unreachable_sample_is_a_clash(longer, samples, rule)
   if not can_reach_month(samples, date.month) { fail too_long }
 
-  proof samples_show_a_need_for_both_fields(longer, samples, rule, date.month)
+  proof an_unreachable_month_is_a_one_field_clash(longer, samples, rule, date.month)
   if fields is :one_day_field and not one_field_can_reach_month(samples, date.month) {
     fail too_long
   }

@@ -40,14 +40,14 @@ pub WrongMinute is Shown {
 }
 
 // Says whether the answer keeps all its promises about when the lines fire.
-pub spec fn is_true(answer: PeriodLines, rule: Rule) -> Bool {
+pub spec fn keeps_to(answer: PeriodLines, rule: Rule) -> Bool {
   if answer.wrong_before is some(wrong)
-      and not (wrong.date < answer.first and wrong.is_true(rule, answer.lines)) {
+      and not (wrong.date < answer.first and wrong.is_real(rule, answer.lines)) {
     return false
   }
 
   if answer.wrong_after is some(wrong)
-      and not (wrong.date > answer.last and wrong.is_true(rule, answer.lines)) {
+      and not (wrong.date > answer.last and wrong.is_real(rule, answer.lines)) {
     return false
   }
 
@@ -64,7 +64,7 @@ spec fn PeriodLines.is_expired(self, date: Date, at: Time) -> Bool {
     or (@wrong_after is some(after) and not is_earlier(date, at, after.date, after.at))
 }
 
-internal spec fn WrongMinute.is_true(self, rule: Rule, lines: [Line]) -> Bool {
+internal spec fn WrongMinute.is_real(self, rule: Rule, lines: [Line]) -> Bool {
   match @mistake {
     :extra_run => run_count(lines, @date, @at) > 0 and not rule.wants(@date, @at)
     :missed_run => run_count(lines, @date, @at) == 0 and rule.wants(@date, @at)
@@ -99,14 +99,16 @@ pub fn fitted_lines(rule: Rule, first: Date, last: Date, fields: DayFields) -> P
   claim if succeeds {
     result.first == first
       and result.last == last
-      and is_true(result, rule)
+      and keeps_to(result, rule)
       and is_tame(result, rule)
       and fields.allows(result.lines)
   }
 
   claim if succeeds { not Period { first, last }.has_clash(rule, fields) }
   claim if fails refusal {
-    refusal.first == first and refusal.latest_last < last and period.is_true(refusal, rule, fields)
+    refusal.first == first
+      and refusal.latest_last < last
+      and period.gives_latest_last(refusal, rule, fields)
   }
 
   samples = Period { first, last }.samples(rule, fields)
@@ -136,7 +138,7 @@ pub fn fitted_lines(rule: Rule, first: Date, last: Date, fields: DayFields) -> P
 
 // Returns the nearest minute on one side of a date at which the lines and the rule disagree.
 fn nearest_wrong_minute(rule: Rule, lines: [Line], side: Side, from: Date) -> WrongMinute? {
-  claim if result is some(wrong) { side.has(wrong.date, from) and wrong.is_true(rule, lines) }
+  claim if result is some(wrong) { side.has(wrong.date, from) and wrong.is_real(rule, lines) }
   claim every date: Date, at: Time {
     if side.has(date, from) and (run_count(lines, date, at) > 0) != rule.wants(date, at) {
       result is some(wrong) and match side {

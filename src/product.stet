@@ -4,7 +4,7 @@ part proofs/product
 
 import ./calendar { CronDate, DayOfMonth, MonthNumber, Time, longest }
 import ./field { Field }
-import ./firing { firings, is_gap, needs_its_day_fields }
+import ./firing { firings, is_gap, has_a_star_or_a_gap }
 import ./line { Line }
 import ./values { Values }
 
@@ -189,7 +189,7 @@ pub fn Product.line(self) -> Line {
     (result.matches_date(date) and result.matches_time(at)) == @has(date, at)
   }
 
-  claim needs_its_day_fields(result)
+  claim has_a_star_or_a_gap(result)
   claim never panics
   claim terminates
 
@@ -218,7 +218,7 @@ pub fn lines_of(products: [Product]) -> List<Line> {
   proved require every product in products { product.is_tidy() }
 
   claim every date: CronDate, at: Time { firings(result, date, at) == holders(products, date, at) }
-  claim every line in result { needs_its_day_fields(line) }
+  claim every line in result { has_a_star_or_a_gap(line) }
 
   products.map(product => product.line())
 }

@@ -26,7 +26,7 @@ pub data DayClash { at: Time, fires_on: Date, skips_same_day: Date, skips_same_w
 pub data YearClash { at: Time, fires_on: Date, skips: Date }
 
 // Says whether the reason's dates show what it says that they do, and it names their cause.
-pub spec fn is_true(reason: Refusal, rule: Rule) -> Bool {
+pub spec fn explains(reason: Refusal, rule: Rule) -> Bool {
   match reason {
     :needs_both_day_fields(clash) => clash.is_in(rule)
     :interval_drifts(interval, clash) => clash.is_in(rule)

@@ -3,7 +3,7 @@
 part of day_fields
 
 // Says whether the line fires on two of the reason's dates, and skips their crossing.
-pub spec fn is_true_of_line(reason: DayFieldRefusal, line: Line) -> Bool {
+pub spec fn shows_a_gap_in(reason: DayFieldRefusal, line: Line) -> Bool {
   DayFieldRefusal { at, fires_on, skips_same_day, also_fires_on, skips_same_weekday } = reason
   skips_same_day == skips_same_weekday
     and is_crossing(CronDate.of(skips_same_day), CronDate.of(fires_on), CronDate.of(also_fires_on))
@@ -15,7 +15,7 @@ pub spec fn is_true_of_line(reason: DayFieldRefusal, line: Line) -> Bool {
 // Another line could only reach the skipped date by its day or its weekday, and then it would meet
 // this one.
 pub proof fn no_other_line_fills_the_gap(lines: [Line], line: Line, reason: DayFieldRefusal) {
-  require lines.has(line), is_true_of_line(reason, line)
+  require lines.has(line), shows_a_gap_in(reason, line)
   require run_count(lines, reason.fires_on, reason.at) <= 1
   require run_count(lines, reason.also_fires_on, reason.at) <= 1
 
@@ -26,7 +26,7 @@ pub proof fn no_other_line_fills_the_gap(lines: [Line], line: Line, reason: DayF
 
 // One run needs a line for weekdays and the other a line for days of the month, and those meet.
 pub proof fn a_true_reason_rules_out(lines: [Line], rule: Rule, reason: DayFieldRefusal) {
-  require is_true(reason, rule), DayFields.one_day_field.could_use(lines)
+  require defeats_each_field(reason, rule), DayFields.one_day_field.could_use(lines)
 
   claim is_wrong_at(lines, rule, reason.fires_on, reason.at)
     or is_wrong_at(lines, rule, reason.skips_same_day, reason.at)
@@ -40,7 +40,7 @@ pub proof fn a_true_reason_rules_out(lines: [Line], rule: Rule, reason: DayField
 
 // This is why merging needn't know of the option.
 pub proof fn lines_with_no_gap_have_one_field(lines: [Line], line: Line) {
-  require lines.has(line), needs_its_day_fields(line), fill_every_crossing(lines)
+  require lines.has(line), has_a_star_or_a_gap(line), fill_every_crossing(lines)
   require never_fire_together(lines)
 
   claim not line.restricts_both_day_fields()

@@ -21,9 +21,9 @@ proof fn reachable_samples_rule_out_a_clash(
   }
 
   prove every reason: DayFieldRefusal {
-    fields is :both_day_fields or not period.shows_need(reason, rule)
+    fields is :both_day_fields or not period.shows_one_field_clash(reason, rule)
   } by {
-    if period.shows_need(reason, rule) {
+    if period.shows_one_field_clash(reason, rule) {
       prove is_as_expected(rule, samples, reason.fires_on)
       prove is_as_expected(rule, samples, reason.skips_same_day)
       prove is_as_expected(rule, samples, reason.also_fires_on)
@@ -91,7 +91,7 @@ proof fn a_contradiction_is_a_clash(before: Period, samples: TimesByDate, rule: 
   }
 }
 
-proof fn samples_show_a_need_for_both_fields(
+proof fn an_unreachable_month_is_a_one_field_clash(
   period: Period,
   samples: TimesByDate,
   rule: Rule,
@@ -100,7 +100,7 @@ proof fn samples_show_a_need_for_both_fields(
   require period.is_sampled_by(samples, rule)
 
   claim every at: Time {
-    one_field_reaches(samples, month, at) or period.needs_both_fields(rule)
+    one_field_reaches(samples, month, at) or period.has_one_field_clash(rule)
   }
 
   prove every a: CronDate, b: CronDate, at: Time {
@@ -111,20 +111,14 @@ proof fn samples_show_a_need_for_both_fields(
         and samples.get(b) is some(others)
         and others.has(at)
         and not weekday_reaches(samples, b, at) {
-      period.needs_both_fields(rule)
+      period.has_one_field_clash(rule)
     }
   } by {
-    four_dates_need_both_fields(period, rule, a, b, at)
+    four_dates_clash(period, rule, a, b, at)
   }
 }
 
-proof fn four_dates_need_both_fields(
-  period: Period,
-  rule: Rule,
-  a: CronDate,
-  b: CronDate,
-  at: Time,
-) {
+proof fn four_dates_clash(period: Period, rule: Rule, a: CronDate, b: CronDate, at: Time) {
   require a.month == b.month
   require any date: Date {
     period.has(date) and CronDate.of(date) == a and rule.wants(date, at)
@@ -145,14 +139,14 @@ proof fn four_dates_need_both_fields(
       and not rule.wants(date, at)
   }
 
-  claim period.needs_both_fields(rule)
+  claim period.has_one_field_clash(rule)
 
   prove every fires_on: Date, skips_same_day: Date, also_fires_on: Date, skips_same_weekday: Date {
-    if period.shows_need(
+    if period.shows_one_field_clash(
       DayFieldRefusal { at, fires_on, skips_same_day, also_fires_on, skips_same_weekday },
       rule,
     ) {
-      period.needs_both_fields(rule)
+      period.has_one_field_clash(rule)
     }
   }
 }

@@ -19,14 +19,16 @@ pub proof fn a_clash_rules_out(lines: [Line], rule: Rule, dates: Period, fields:
   }
 
   prove every reason: DayFieldRefusal {
-    if dates.shows_need(reason, rule) and DayFields.one_day_field.could_use(lines) { is_ever_wrong }
+    if dates.shows_one_field_clash(reason, rule) and DayFields.one_day_field.could_use(lines) {
+      is_ever_wrong
+    }
   } by {
     day_fields.a_true_reason_rules_out(lines, rule, reason)
   }
 }
 
 pub proof fn true_lines_rule_out_a_clash(answer: PeriodLines, rule: Rule, fields: DayFields) {
-  require is_true(answer, rule), fields.allows(answer.lines)
+  require keeps_to(answer, rule), fields.allows(answer.lines)
 
   spec dates = Period { first: answer.first, last: answer.last }
   claim not dates.has_clash(rule, fields)

@@ -66,7 +66,7 @@ proof fn a_tidy_product_leaves_a_gap(product: Product, line: Line) {
     and line.weekdays == product.days.of_week
     and (line.months == product.months or line.months == Field.month.all_values())
 
-  claim if has_both { needs_its_day_fields(line) }
+  claim if has_both { has_a_star_or_a_gap(line) }
 
   if has_both {
     length = longest_of(product.months)
@@ -77,7 +77,7 @@ proof fn a_tidy_product_leaves_a_gap(product: Product, line: Line) {
     prove 1 <= day <= length and not line.days.has(day)
     prove 0 <= weekday <= 6 and not line.weekdays.has(weekday)
     prove every month: MonthNumber {
-      if product.months.has(month) and longest(month) == length { needs_its_day_fields(line) }
+      if product.months.has(month) and longest(month) == length { has_a_star_or_a_gap(line) }
     } by {
       prove is_gap(line, CronDate { month, day, weekday }, listed)
     }
