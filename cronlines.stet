@@ -6,6 +6,8 @@
 
 pub module
 
+part src/proofs/schedule
+
 must not panic
 must terminate
 
@@ -274,90 +276,6 @@ pub fn Schedule.except(take self, take other: Schedule) -> Schedule {
   Schedule { rule: @rule.joined(:without, other.rule) }
 }
 
-// What a schedule means, for claims to use.
-pub spec fn Schedule.wants(self, date: Date, now: Time) -> Bool { @rule.wants(date, now) }
-
-// Says whether the dates in a refusal show what it says that they do, and it names their cause.
-pub spec fn Schedule.is_refused_for(self, reason: Refusal) -> Bool {
-  refusal.explains(reason, @rule)
-}
-
-// Says whether the dates in a refusal show that neither day field can do by itself.
-pub spec fn Schedule.defeats_each_field(self, reason: DayFieldRefusal) -> Bool {
-  day_fields.defeats_each_field(reason, @rule)
-}
-
-pub proof fn Schedule.a_day_field_refusal_rules_out(self, lines: [Line], reason: DayFieldRefusal) {
-  require @defeats_each_field(reason), DayFields.one_day_field.could_use(lines)
-
-  claim any date: Date, now: Time {
-    (any each in lines { each.fires_at(date, now) }) != @wants(date, now)
-  }
-
-  day_fields.a_true_reason_rules_out(lines, @rule, reason)
-}
-
-// Says whether the schedule was built with an interval of this many minutes, which it may be
-// refused for.
-pub spec fn Schedule.has_drifting_interval(self, minutes: Int) -> Bool {
-  @rule.has_interval(minutes) and minutes_per_week % minutes != 0
-}
-
-// Says whether the lines never fire twice in a minute, are exact from one wrong minute to the
-// other, which are outside the period, and make the mistakes that those two name.
-pub spec fn Schedule.is_kept_by(self, answer: PeriodLines) -> Bool {
-  period_lines.keeps_to(answer, @rule)
-}
-
-// Says whether the lines only fire at a time in a month if the schedule does so in their period.
-pub spec fn Schedule.is_tame(self, answer: PeriodLines) -> Bool {
-  period_lines.is_tame(answer, @rule)
-}
-
-// Says whether the period has dates that no lines could all get right.
-pub spec fn Schedule.has_clash(self, first: Date, last: Date) -> Bool {
-  @has_clash_with(:both_day_fields, first, last)
-}
-
-pub spec fn Schedule.has_clash_with(self, fields: DayFields, first: Date, last: Date) -> Bool {
-  period.Period { first, last }.has_clash(@rule, fields)
-}
-
-pub proof fn Schedule.a_clash_rules_out(self, lines: [Line], first: Date, last: Date) {
-  claim if @has_clash(first, last) {
-    any date: Date, now: Time {
-      first <= date <= last
-        and (any each in lines { each.fires_at(date, now) }) != @wants(date, now)
-    }
-  }
-
-  @a_clash_rules_out_with(:both_day_fields, lines, first, last)
-}
-
-pub proof fn Schedule.a_clash_rules_out_with(
-  self,
-  fields: DayFields,
-  lines: [Line],
-  first: Date,
-  last: Date,
-) {
-  claim if @has_clash_with(fields, first, last) and fields.could_use(lines) {
-    any date: Date, now: Time {
-      first <= date <= last
-        and (any each in lines { each.fires_at(date, now) }) != @wants(date, now)
-    }
-  }
-
-  period_lines.a_clash_rules_out(lines, @rule, period.Period { first, last }, fields)
-}
-
-// Says whether the schedule asks for that minute.
-pub fn Schedule.fires_at(self, date: Date, time_of_day: Time) -> Bool {
-  claim result == @wants(date, time_of_day)
-
-  @rule.fires_at(date, time_of_day)
-}
-
 // Returns cron lines that together fire at exactly the schedule's minutes, no two of them at the
 // same minute. A schedule that never fires has no lines.
 pub fn Schedule.cron_lines(self) -> List<Line> fails Refusal {
@@ -433,11 +351,11 @@ pub fn Schedule.cron_lines_for(
   }
 
   claim (fails ReversedDates(_)) == (last < first)
-  claim (fails PeriodRefusal(_)) == @has_clash_with(fields, first, last)
+  claim (fails PeriodRefusal(_)) == @has_clash(fields, first, last)
   claim if fails PeriodRefusal(reason) { reason.fields == fields }
   claim if fails PeriodRefusal(reason) {
     reason.first == first and first <= reason.latest_last and every other: Date {
-      @has_clash_with(fields, first, other) == (other > reason.latest_last)
+      @has_clash(fields, first, other) == (other > reason.latest_last)
     }
   }
 
@@ -459,8 +377,15 @@ pub fn Schedule.cron_lines_for(
     return fitted_lines(@rule, first, last, fields)
   }
 
-  proof @a_clash_rules_out_with(fields, lines, first, last)
+  proof @a_clash_rules_out(fields, lines, first, last)
   PeriodLines { first, last, lines, wrong_before: none, wrong_after: none }
+}
+
+// Says whether the schedule asks for that minute.
+pub fn Schedule.fires_at(self, date: Date, time_of_day: Time) -> Bool {
+  claim result == @wants(date, time_of_day)
+
+  @rule.fires_at(date, time_of_day)
 }
 
 fn span_of(given: Duration) -> Span fails InvalidDuration {

@@ -82,7 +82,7 @@ pub proof fn no_lines_fit_a_refused_period(
     }
   }
 
-  schedule.a_clash_rules_out(lines, first, last)
+  schedule.a_clash_rules_out(:both_day_fields, lines, first, last)
 }
 
 pub proof fn a_refusal_gives_the_latest_last_date(
@@ -143,7 +143,7 @@ pub proof fn no_lines_with_one_day_field_fit_a_refused_period(
     }
   }
 
-  schedule.a_clash_rules_out_with(:one_day_field, lines, first, last)
+  schedule.a_clash_rules_out(:one_day_field, lines, first, last)
 }
 
 pub proof fn one_day_field_keeps_lines_that_suit_it(schedule: Schedule, first: Date, last: Date) {
