@@ -7,18 +7,14 @@ import ./day_fields { DayFields }
 import ./firing { is_crossing }
 import ./merge { are_apart, are_tidy }
 import ./needs { Needs }
-import ./period { are_reachable, can_be_fitted, one_field_reaches }
 import ./product { Days, Product, every_day, holders }
+import ./reach { are_reachable, can_be_fitted, has_run_in, one_field_reaches }
 import ./search { TimesByDate }
 import ./split
 import ./values { Value }
 
 // As an array, this was copied whole for each sample, which made a period's lines 60% slower.
 type NeedsByMonth = List<Needs> where it.size == 13
-
-pub spec fn has_run_in(samples: TimesByDate, month: Int, at: Time) -> Bool {
-  any date, times in samples { date.month == month and times.has(at) }
-}
 
 // Says whether the products share no minute, and have each sample's times. In each month they may
 // only have times that one of its samples has.

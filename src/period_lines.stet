@@ -11,8 +11,10 @@ import ./line { Line }
 import ./meaning { is_earlier }
 import ./period { Period, PeriodRefusal }
 import ./product
+import ./reach { has_run_in }
 import ./refusal { DayClash }
 import ./rule { Rule }
+import ./sampling { samples_of }
 import ./search { Side, TimesByDate, is_as_expected, nearest_surprise }
 import ./times { Times }
 import ./years { YearKinds }
@@ -111,14 +113,14 @@ pub fn fitted_lines(rule: Rule, first: Date, last: Date, fields: DayFields) -> P
       and period.gives_latest_last(refusal, rule, fields)
   }
 
-  samples = Period { first, last }.samples(rule, fields)
+  samples = samples_of(Period { first, last }, rule, fields)
   lines = product.lines_of(fit.fewest_products(samples, fields))
   prove every date: Date, at: Time {
     run_count(lines, date, at) == firings(lines, CronDate.of(date), at)
   }
 
   prove every month: Int, at: Time {
-    if fit.has_run_in(samples, month, at) {
+    if has_run_in(samples, month, at) {
       any wanted: Date {
         first <= wanted <= last and wanted.month == month and rule.wants(wanted, at)
       }

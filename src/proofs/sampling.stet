@@ -1,6 +1,6 @@
 // Why a period's samples can be reached just when it has no clash.
 
-part of period
+part of sampling
 
 proof fn reachable_samples_rule_out_a_clash(
   period: Period,
@@ -8,7 +8,7 @@ proof fn reachable_samples_rule_out_a_clash(
   rule: Rule,
   fields: DayFields,
 ) {
-  require period.is_sampled_by(samples, rule), can_be_fitted(samples, fields)
+  require is_sampled_by(period, samples, rule), can_be_fitted(samples, fields)
 
   claim not period.has_clash(rule, fields)
 
@@ -62,7 +62,7 @@ proof fn three_dates_clash(period: Period, rule: Rule, run: CronDate, at: Time) 
 }
 
 proof fn an_unreachable_sample_is_a_clash(period: Period, samples: TimesByDate, rule: Rule) {
-  require period.is_sampled_by(samples, rule)
+  require is_sampled_by(period, samples, rule)
 
   claim are_reachable(samples) or period.has_clash(rule, :both_day_fields)
 
@@ -76,7 +76,7 @@ proof fn an_unreachable_sample_is_a_clash(period: Period, samples: TimesByDate, 
 }
 
 proof fn a_contradiction_is_a_clash(before: Period, samples: TimesByDate, rule: Rule, date: Date) {
-  require before.is_sampled_by(samples, rule), before.first <= before.last < date
+  require is_sampled_by(before, samples, rule), before.first <= before.last < date
   require samples.has(CronDate.of(date)), not is_as_expected(rule, samples, date)
 
   spec longer = Period { ..before, last: date }
@@ -97,7 +97,7 @@ proof fn an_unreachable_month_is_a_one_field_clash(
   rule: Rule,
   month: MonthNumber,
 ) {
-  require period.is_sampled_by(samples, rule)
+  require is_sampled_by(period, samples, rule)
 
   claim every at: Time {
     one_field_reaches(samples, month, at) or period.has_one_field_clash(rule)
