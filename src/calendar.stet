@@ -84,6 +84,7 @@ pub fn dates_in(year: Year) -> List<Date> {
   claim result.is_sorted()
 
   var dates = List<Date>()
+  dates.reserve(366)
   for month in 1..13 {
     for day in 1..time.days_in_month(year, month) + 1 {
       invariant every date: Date {

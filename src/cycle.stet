@@ -30,7 +30,7 @@ fn Cycle.phase(self, date: Date, at: Time) -> Int {
   (days * minutes_per_day + at.since_midnight() - @from.since_midnight()).floor_mod(@interval)
 }
 
-pub fn Cycle.times_on(self, date: Date) -> Times {
+pub inline fn Cycle.times_on(self, date: Date) -> Times {
   claim every at: Time { result.has(at) == @wants(date, at) }
 
   var times = Times {}, start = -@phase(date, Time(0))

@@ -46,8 +46,9 @@ pub fn Part.fires_at(self, date: Date, at: Time) -> Bool {
   }
 }
 
-// Returns all the times at which the part fires on one date.
-pub fn Part.times_on(self, date: Date) -> Times {
+// Returns all the times at which the part fires on one date. This and `Cycle.times_on` are inline
+// because a search may call them for every date in the calendar.
+pub inline fn Part.times_on(self, date: Date) -> Times {
   claim every at: Time { result.has(at) == @wants(date, at) }
 
   match self {

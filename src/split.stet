@@ -288,8 +288,8 @@ fn clash_at(wanted: Timetable, date: CronDate, at: Time) -> DayClash {
 
   DayClash {
     at,
-    fires_on: wanted.example(date),
-    skips_same_day: wanted.example(same_day),
-    skips_same_weekday: wanted.example(same_weekday),
+    fires_on: date.example(),
+    skips_same_day: same_day.example(),
+    skips_same_weekday: same_weekday.example(),
   }
 }
