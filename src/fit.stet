@@ -13,6 +13,33 @@ import ./search { TimesByDate }
 import ./split
 import ./values { Value }
 
+// One way of choosing the days on which to fire at each time of day.
+data Way { prefers: Preference, pooling: Pooling }
+
+// Which day field a month gets where either would do.
+type Preference = shorter_field | weekdays
+
+// Whether months may be pooled even if it takes both day fields to suit them all. Either way, a
+// month gets both if it can't do without them.
+type Pooling = by_one_field | by_both_fields
+
+// Returns the ways to try. Of those that give the fewest lines, the first wins.
+fn ways_for(fields: DayFields) -> List<Way> {
+  match fields {
+    // Usual lines are kept if they suit the option, so these include its ways, and never do worse.
+    :both_day_fields => [
+      Way { prefers: :shorter_field, pooling: :by_both_fields },
+      Way { prefers: :shorter_field, pooling: :by_one_field },
+      Way { prefers: :weekdays, pooling: :by_both_fields },
+      Way { prefers: :weekdays, pooling: :by_one_field },
+    ]
+    :one_day_field => [
+      Way { prefers: :shorter_field, pooling: :by_one_field },
+      Way { prefers: :weekdays, pooling: :by_one_field },
+    ]
+  }
+}
+
 // As an array, this was copied whole for each sample, which made a period's lines 60% slower.
 type NeedsByMonth = List<Needs> where it.size == 13
 
@@ -38,6 +65,10 @@ spec fn hold_every_crossing(products: [Product]) -> Bool {
   }
 }
 
+spec fn Way.keeps_to_one_field(self, samples: TimesByDate) -> Bool {
+  @pooling is :by_one_field and can_be_fitted(samples, :one_day_field)
+}
+
 // Days are chosen for one time of day at a time, and what's best for each may keep the times from
 // sharing lines. So this tries each way of choosing, and returns the first that merges to fewest.
 pub fn fewest_products(samples: TimesByDate, fields: DayFields) -> List<Product> {
@@ -47,31 +78,21 @@ pub fn fewest_products(samples: TimesByDate, fields: DayFields) -> List<Product>
   claim if fields is :one_day_field { hold_every_crossing(result) }
 
   var fits = List<List<Product>>()
-  for prefers_weekdays in [false, true] {
-    if fields is :both_day_fields {
-      fits.push_unique(products(samples, fields, prefers_weekdays))
-    }
-
-    // Usual lines are kept if they suit the option, so they mustn't be more than it would find.
-    fits.push_unique(products(samples, :one_day_field, prefers_weekdays))
-  }
+  for way in ways_for(fields) { fits.push_unique(products(samples, way)) }
 
   fits.map(each => merge.fewest(each)).min_by(merged => merged.size) else panic("there's a fit")
 }
 
-// With one day field, a month only gets both if it can't do without them.
-fn products(samples: TimesByDate, fields: DayFields, prefers_weekdays: Bool) -> List<Product> {
+fn products(samples: TimesByDate, way: Way) -> List<Product> {
   proved require are_reachable(samples)
 
   claim is_fit(result, samples)
-  claim if fields is :one_day_field and can_be_fitted(samples, fields) {
-    hold_every_crossing(result)
-  }
+  claim if way.keeps_to_one_field(samples) { hold_every_crossing(result) }
 
   // With `List.filled_by` here, no lemma could call `cron_lines_for`.
   var by_minute = List<[Days; 13]>()
   for minute in 0..minutes_per_day {
-    by_minute.push(days_by_month(samples, Time(minute / 60, minute % 60), fields, prefers_weekdays))
+    by_minute.push(days_by_month(samples, Time(minute / 60, minute % 60), way))
   }
 
   var found = List<Product>()
@@ -89,15 +110,10 @@ fn products(samples: TimesByDate, fields: DayFields, prefers_weekdays: Bool) -> 
 
 // Chooses the days of each month on which to fire at this time. Months that get the same days can
 // share a line, so their needs are pooled wherever they can all be met.
-fn days_by_month(
-  samples: TimesByDate,
-  at: Time,
-  fields: DayFields,
-  prefers_weekdays: Bool,
-) -> [Days; 13] {
+fn days_by_month(samples: TimesByDate, at: Time, way: Way) -> [Days; 13] {
   proved require are_reachable(samples)
 
-  spec keeps_to_one = fields is :one_day_field and can_be_fitted(samples, fields)
+  spec keeps_to_one = way.keeps_to_one_field(samples)
   claim every date, times in samples { result[date.month].has(date) == times.has(at) }
   claim every month, days in result { days == Days {} or has_run_in(samples, month, at) }
   claim every days in result { not (keeps_to_one and days.uses_both_fields()) }
@@ -113,21 +129,11 @@ fn days_by_month(
   }
 
   spec own = by_month
-  if prefers_weekdays { keep_to_weekdays(edit by_month) }
+  if way.prefers is :weekdays { keep_to_weekdays(edit by_month) }
 
   // Two day fields can join months by coincidence, which would keep them out of a larger pool.
-  for allows_both_fields in [false, true] {
-    if allows_both_fields and fields is :one_day_field { break }
-
-    for month in 2..13 {
-      for earlier in 1..month {
-        invariant can_stand_for(by_month, own)
-        invariant if keeps_to_one { use_one_field(by_month) }
-
-        pool(edit by_month, earlier, month, allows_both_fields)
-      }
-    }
-  }
+  pool_all(edit by_month, :by_one_field)
+  if way.pooling is :by_both_fields { pool_all(edit by_month, :by_both_fields) }
 
   var chosen = [Days {}; 13]
   for month, needs in by_month { chosen[month] = needs.days() }
@@ -146,16 +152,20 @@ fn keep_to_weekdays(edit by_month: NeedsByMonth) {
   }
 }
 
+fn pool_all(edit by_month: NeedsByMonth, pooling: Pooling) {
+  claim can_stand_for(by_month, old by_month)
+  claim if use_one_field(old by_month) and pooling is :by_one_field { use_one_field(by_month) }
+
+  for month in 2..13 {
+    for earlier in 1..month { pool(edit by_month, earlier, month, pooling) }
+  }
+}
+
 // Gives two months, and those already pooled with them, the same needs, if some days can meet
 // those.
-fn pool(
-  edit by_month: NeedsByMonth,
-  one: MonthNumber,
-  other: MonthNumber,
-  allows_both_fields: Bool,
-) {
+fn pool(edit by_month: NeedsByMonth, one: MonthNumber, other: MonthNumber, pooling: Pooling) {
   claim can_stand_for(by_month, old by_month)
-  claim if use_one_field(old by_month) and not allows_both_fields { use_one_field(by_month) }
+  claim if use_one_field(old by_month) and pooling is :by_one_field { use_one_field(by_month) }
 
   a = by_month[one]
   b = by_month[other]
@@ -165,7 +175,7 @@ fn pool(
 
   pooled = a.union(b)
   days = pooled.days()
-  if not pooled.allows(days) or (days.uses_both_fields() and not allows_both_fields) { return }
+  if not pooled.allows(days) or (days.uses_both_fields() and pooling is :by_one_field) { return }
 
   for edit needs in by_month {
     if needs == a or needs == b { needs = pooled }
