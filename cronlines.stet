@@ -23,7 +23,7 @@ import ./src/line
 import ./src/meaning { is_whole_minutes, is_within, minute_of_day, minute_of_week }
 import ./src/merge
 import ./src/period
-import ./src/period_lines { fitted_lines }
+import ./src/period_lines { fitted_lines, usual_lines_with_one_field }
 import ./src/product
 import ./src/refusal
 import ./src/split
@@ -364,21 +364,18 @@ pub fn Schedule.cron_lines_for(
 
   if last < first { fail ReversedDates { first, last } }
 
-  lines = @cron_lines_with(fields) catch _ {
-    // The option doesn't change lines that already keep to it.
-    if fields is :one_day_field {
-      usual = fitted_lines(@rule, first, last, :both_day_fields) catch _ { none }
-      if usual is some(answer) and fields.allows(answer.lines) {
-        proof period_lines.true_lines_rule_out_a_clash(answer, @rule, fields)
-        return answer
-      }
-    }
-
-    return fitted_lines(@rule, first, last, fields)
+  for_all_time = @cron_lines_with(fields) catch _ { none }
+  if for_all_time is some(lines) {
+    proof @a_clash_rules_out(fields, lines, first, last)
+    return PeriodLines { first, last, lines, wrong_before: none, wrong_after: none }
   }
 
-  proof @a_clash_rules_out(fields, lines, first, last)
-  PeriodLines { first, last, lines, wrong_before: none, wrong_after: none }
+  // The option doesn't change lines that already keep to it.
+  if fields is :one_day_field and usual_lines_with_one_field(@rule, first, last) is some(answer) {
+    return answer
+  }
+
+  fitted_lines(@rule, first, last, fields)
 }
 
 // Says whether the schedule asks for that minute.

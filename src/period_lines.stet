@@ -138,6 +138,19 @@ pub fn fitted_lines(rule: Rule, first: Date, last: Date, fields: DayFields) -> P
   PeriodLines { first, last, lines, wrong_before, wrong_after }
 }
 
+// Returns the lines that are fitted with no option, if there are some and each has one day field.
+pub fn usual_lines_with_one_field(rule: Rule, first: Date, last: Date) -> PeriodLines? {
+  proved require first <= last
+
+  claim if result is not none { not Period { first, last }.has_clash(rule, :one_day_field) }
+
+  usual = fitted_lines(rule, first, last, :both_day_fields) catch _ { return none }
+  if not DayFields.one_day_field.allows(usual.lines) { return none }
+
+  proof true_lines_rule_out_a_clash(usual, rule, :one_day_field)
+  usual
+}
+
 // Returns the nearest minute on one side of a date at which the lines and the rule disagree.
 fn nearest_wrong_minute(rule: Rule, lines: [Line], side: Side, from: Date) -> WrongMinute? {
   claim if result is some(wrong) { side.has(wrong.date, from) and wrong.is_real(rule, lines) }
