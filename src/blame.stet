@@ -69,9 +69,7 @@ fn add_suspects(edit by_place: Map<Size, Suspect>, rule: Rule, clash: YearClash)
   }
 }
 
-// A suspect is ranked by how often both it and the rule change at the clash's time, as a share of
-// how often either does. A tie goes to the one that has most of the rule's changes over the whole
-// day, then to the one with fewest in all, and then to the shortest interval.
+// Returns the suspect whose changes are most like the rule's. The first wins a complete tie.
 fn likeliest(suspects: [Suspect], rule: Rule, dates: [Date]) -> Suspect {
   proved require suspects.size > 0
 
@@ -80,18 +78,54 @@ fn likeliest(suspects: [Suspect], rule: Rule, dates: [Date]) -> Suspect {
   if suspects is [only] { return only }
 
   of_rule = changes(dates, date => rule.times_on(date))
-  suspects.min_by(suspect => {
-    at = suspect.clash.at
-    var both = 0, either = 0, shared = 0, total = 0
-    for index, of_part in changes(dates, date => suspect.part.times_on(date)) {
-      both += Int(of_part.has(at) and of_rule[index].has(at))
-      either += Int(of_part.has(at) or of_rule[index].has(at))
-      shared += of_part.intersection(of_rule[index]).count()
-      total += of_part.count()
+  var best = suspects[0], least = best.mismatch(dates, of_rule)
+  for suspect in suspects[1..] {
+    mismatch = suspect.mismatch(dates, of_rule)
+    if mismatch < least or (mismatch == least and is_plainer(suspect.part, best.part)) {
+      best = suspect
+      least = mismatch
     }
+  }
 
-    (-F64(both) / F64(either), -shared, total, suspect.part.interval())
-  }) else panic("there's a suspect")
+  best
+}
+
+// How unlike the rule's changes a part's are. Each field only breaks a tie in those above it.
+data Mismatch {
+  // Of the changes that either makes at the clash's time, the share that the other doesn't.
+  unmatched_share: F64,
+  // How many of the rule's changes the part doesn't make, over the whole day.
+  unexplained_changes: Int,
+  // How many changes the part makes, over the whole day.
+  own_changes: Int,
+}
+
+Mismatch is Ordered
+
+fn Suspect.mismatch(self, dates: [Date], of_rule: [Times]) -> Mismatch {
+  proved require of_rule.size == max(dates.size - 1, 0)
+
+  at = @clash.at
+  var by_just_one = 0, by_either = 0, unexplained_changes = 0, own_changes = 0
+  for index, of_part in changes(dates, date => @part.times_on(date)) {
+    by_just_one += Int(of_part.has(at) != of_rule[index].has(at))
+    by_either += Int(of_part.has(at) or of_rule[index].has(at))
+    unexplained_changes += of_rule[index].difference(of_part).count()
+    own_changes += of_part.count()
+  }
+
+  Mismatch { unmatched_share: F64(by_just_one) / F64(by_either), unexplained_changes, own_changes }
+}
+
+// Says whether a part makes a plainer reason than another that matches the rule just as well. A
+// listed date or the end of February can be seen in the refusal's own dates, and a drift can't. Of
+// two intervals, the longer may be just a multiple of the shorter.
+fn is_plainer(part: Part, other: Part) -> Bool {
+  match (part, other) {
+    (:cycle(one), :cycle(another)) => one.interval < another.interval
+    (_, :cycle(_)) => true
+    else => false
+  }
 }
 
 // Returns the times that differ between each date and the next.

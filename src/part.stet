@@ -63,14 +63,6 @@ pub inline fn Part.times_on(self, date: Date) -> Times {
   }
 }
 
-// Returns a cycle's interval in minutes, or 0 for a part that follows the calendar.
-pub fn Part.interval(self) -> Int {
-  if self is :cycle(cycle) { cycle.interval } else { 0 }
-}
-
-// Says whether the part is made of calendar dates, with their years.
-pub fn Part.is_dated(self) -> Bool { self is :dates(_) | :run(_, _) }
-
 // Says whether one of the dates that the part was made from is in this year.
 pub spec fn Part.names_year(self, year: Int) -> Bool {
   match self {
