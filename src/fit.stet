@@ -11,6 +11,7 @@ import ./product { Days, Product, every_day, holders }
 import ./reach { are_reachable, can_be_fitted, has_run_in, one_field_reaches }
 import ./search { TimesByDate }
 import ./split
+import ./times { Times }
 import ./values { Value }
 
 // One way of choosing the days on which to fire at each time of day.
@@ -89,10 +90,16 @@ fn products(samples: TimesByDate, way: Way) -> List<Product> {
   claim is_fit(result, samples)
   claim if way.keeps_to_one_field(samples) { hold_every_crossing(result) }
 
+  // Most times of day have no runs, and it's much quicker to pass over those.
+  with_runs = run_times(samples)
+
   // With `List.filled_by` here, no lemma could call `cron_lines_for`.
   var by_minute = List<[Days; 13]>()
   for minute in 0..minutes_per_day {
-    by_minute.push(days_by_month(samples, Time(minute / 60, minute % 60), way))
+    now = Time(minute / 60, minute % 60)
+    by_minute.push(
+      if with_runs.has(now) { days_by_month(samples, now, way) } else { [Days {}; 13] }
+    )
   }
 
   var found = List<Product>()
@@ -108,6 +115,17 @@ fn products(samples: TimesByDate, way: Way) -> List<Product> {
   found
 }
 
+fn run_times(samples: TimesByDate) -> Times {
+  claim every at: Time {
+    result.has(at) == any _, times in samples { times.has(at) }
+  }
+
+  var found = Times {}
+  for _, times in samples { found = found.union(times) }
+
+  found
+}
+
 // Chooses the days of each month on which to fire at this time. Months that get the same days can
 // share a line, so their needs are pooled wherever they can all be met.
 fn days_by_month(samples: TimesByDate, at: Time, way: Way) -> [Days; 13] {
@@ -117,9 +135,6 @@ fn days_by_month(samples: TimesByDate, at: Time, way: Way) -> [Days; 13] {
   claim every date, times in samples { result[date.month].has(date) == times.has(at) }
   claim every month, days in result { days == Days {} or has_run_in(samples, month, at) }
   claim every days in result { not (keeps_to_one and days.uses_both_fields()) }
-
-  // Most times of day have no runs, and this is much quicker for those.
-  if not samples.any((_, times) => times.has(at)) { return [Days {}; 13] }
 
   var by_month: NeedsByMonth = needs_by_month(samples, at)
   prove every month in 0..13 {

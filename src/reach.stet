@@ -1,6 +1,6 @@
 // Whether the day fields can reach the runs in a period's samples, without any date that's skipped.
 
-import ./calendar { CronDate, MonthNumber, Time }
+import ./calendar { CronDate, DayOfMonth, MonthNumber, Time, WeekdayNumber }
 import ./day_fields { DayFields }
 import ./search { TimesByDate }
 import ./times { Times }
@@ -50,86 +50,101 @@ pub spec fn are_reachable(samples: TimesByDate) -> Bool {
   }
 }
 
-pub fn can_reach_month(samples: TimesByDate, month: MonthNumber) -> Bool {
-  claim result == every date, times in samples {
-    every at: Time {
-      if date.month == month and times.has(at) { is_reachable(samples, date, at) }
+// Says whether lines that keep to `fields` can reach all of a month's runs.
+pub fn can_reach_month(samples: TimesByDate, month: MonthNumber, fields: DayFields) -> Bool {
+  claim result == match fields {
+    :both_day_fields => every date, times in samples {
+      every at: Time {
+        if date.month == month and times.has(at) { is_reachable(samples, date, at) }
+      }
+    }
+    :one_day_field => every at: Time { one_field_reaches(samples, month, at) }
+  }
+
+  misses = misses_in(samples, month)
+  unreachable = match fields {
+    :both_day_fields => misses.by_both
+    :one_day_field => misses.by_day.intersection(misses.by_weekday)
+  }
+
+  unreachable.first() is none
+}
+
+// The times at which some run can't be reached by its day of the month, some run can't by its
+// weekday, and one and the same run can't by either.
+data Misses { by_day: Times, by_weekday: Times, by_both: Times }
+
+fn misses_in(samples: TimesByDate, month: MonthNumber) -> Misses {
+  claim every at: Time {
+    result.by_day.has(at) == any date, times in samples {
+      date.month == month and times.has(at) and not day_reaches(samples, date, at)
     }
   }
 
-  by_day = shared_times(samples, month, date => date.day)
-  by_weekday = shared_times(samples, month, date => date.weekday)
+  claim every at: Time {
+    result.by_weekday.has(at) == any date, times in samples {
+      date.month == month and times.has(at) and not weekday_reaches(samples, date, at)
+    }
+  }
+
+  claim every at: Time {
+    result.by_both.has(at) == any date, times in samples {
+      date.month == month and times.has(at) and not is_reachable(samples, date, at)
+    }
+  }
+
+  reached = shared_times(samples, month)
+  var by_day = Times {}, by_weekday = Times {}, by_both = Times {}
   for date, times in samples {
     if date.month != month { continue }
 
-    reachable = by_day[date.day].union(by_weekday[date.weekday])
-    if times.difference(reachable).first() is not none { return false }
+    day_misses = times.difference(reached.by_day[date.day])
+    weekday_misses = times.difference(reached.by_weekday[date.weekday])
+    by_day = by_day.union(day_misses)
+    by_weekday = by_weekday.union(weekday_misses)
+    by_both = by_both.union(day_misses.intersection(weekday_misses))
   }
 
-  true
+  Misses { by_day, by_weekday, by_both }
 }
 
-pub fn one_field_can_reach_month(samples: TimesByDate, month: MonthNumber) -> Bool {
-  claim result == every at: Time { one_field_reaches(samples, month, at) }
+// The times that all of a month's samples have, for each day of the month and for each weekday.
+data SharedTimes { by_day: [Times; 32], by_weekday: [Times; 7] }
 
-  by_day = unreachable_times(samples, month, date => date.day)
-  by_weekday = unreachable_times(samples, month, date => date.weekday)
-  by_day.intersection(by_weekday).first() is none
-}
+fn shared_times(samples: TimesByDate, month: MonthNumber) -> SharedTimes {
+  claim every day: DayOfMonth, at: Time {
+    result.by_day[day].has(at) == every date, times in samples {
+      if date.month == month and date.day == day { times.has(at) }
+    }
+  }
 
-type DayValue = Int where 0 <= it <= 31
+  claim every weekday: WeekdayNumber, at: Time {
+    result.by_weekday[weekday].has(at) == every date, times in samples {
+      if date.month == month and date.weekday == weekday { times.has(at) }
+    }
+  }
 
-// Returns the times at which a month has a run that one day field can't reach.
-fn unreachable_times(
-  samples: TimesByDate,
-  month: MonthNumber,
-  field: pure fn(CronDate) -> DayValue,
-) -> Times {
-  claim every at: Time {
-    result.has(at) == any date, times in samples {
-      date.month == month and times.has(at) and any other, its_times in samples {
-        other.month == month and field(other) == field(date) and not its_times.has(at)
+  var by_day = [Times.whole_day(); 32], by_weekday = [Times.whole_day(); 7]
+  for date, times in samples {
+    invariant every day: DayOfMonth, at: Time {
+      by_day[day].has(at) == every other, its_times in samples {
+        if other.month == month and other.day == day and not _rest.has(other) { its_times.has(at) }
       }
     }
-  }
 
-  reachable = shared_times(samples, month, field)
-  var unreachable = Times {}
-  for date, times in samples {
-    if date.month == month {
-      unreachable = unreachable.union(times.difference(reachable[field(date)]))
-    }
-  }
-
-  unreachable
-}
-
-// Returns the times that all of a month's samples have, for each value of one day field.
-fn shared_times(
-  samples: TimesByDate,
-  month: MonthNumber,
-  field: pure fn(CronDate) -> DayValue,
-) -> [Times; 32] {
-  claim every value: DayValue, at: Time {
-    result[value].has(at) == every date, times in samples {
-      if date.month == month and field(date) == value { times.has(at) }
-    }
-  }
-
-  var common = [Times.whole_day(); 32]
-  for date, times in samples {
-    invariant every value: DayValue, at: Time {
-      common[value].has(at) == every other, its_times in samples {
-        if other.month == month and field(other) == value and not _rest.has(other) {
+    invariant every weekday: WeekdayNumber, at: Time {
+      by_weekday[weekday].has(at) == every other, its_times in samples {
+        if other.month == month and other.weekday == weekday and not _rest.has(other) {
           its_times.has(at)
         }
       }
     }
 
-    if date.month == month {
-      common[field(date)] = common[field(date)].intersection(times)
-    }
+    if date.month != month { continue }
+
+    by_day[date.day] = by_day[date.day].intersection(times)
+    by_weekday[date.weekday] = by_weekday[date.weekday].intersection(times)
   }
 
-  common
+  SharedTimes { by_day, by_weekday }
 }

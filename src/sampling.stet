@@ -7,8 +7,8 @@ import ./calendar { CronDate, MonthNumber, Time, day_before }
 import ./day_fields { DayFieldRefusal, DayFields }
 import ./period { Period, PeriodRefusal, gives_latest_last }
 import ./reach {
-  are_reachable, can_be_fitted, can_reach_month, day_reaches, is_reachable,
-  one_field_can_reach_month, one_field_reaches, weekday_reaches,
+  are_reachable, can_be_fitted, can_reach_month, day_reaches, is_reachable, one_field_reaches,
+  weekday_reaches,
 }
 import ./refusal { DayClash }
 import ./rule { Rule }
@@ -97,10 +97,6 @@ fn add_sample(edit samples: TimesByDate, rule: Rule, fields: DayFields, so_far: 
 
   samples[seen_as] = rule.times_on(date)
   proof an_unreachable_sample_is_a_clash(longer, samples, rule)
-  if not can_reach_month(samples, date.month) { fail too_long }
-
   proof an_unreachable_month_is_a_one_field_clash(longer, samples, rule, date.month)
-  if fields is :one_day_field and not one_field_can_reach_month(samples, date.month) {
-    fail too_long
-  }
+  if not can_reach_month(samples, date.month, fields) { fail too_long }
 }
