@@ -1,7 +1,10 @@
 # cronlines
-Converts a typed recurring schedule into a small set of cron lines that fire at exactly those times, with no two at the same minute. A schedule that cron can't express is refused with the reason, and never approximated. It can still get lines for a period, such as this year, with the minute at which they go wrong.
+This package writes cron lines for you. You say when a job should run, such as every 90 minutes, and it gives you a small set of lines that fire at exactly those times. No two of them fire at the same minute.
 
-Add it to your project with `stet add PATH/TO/cronlines local/cronlines`.
+If cron can't express your schedule, the package tells you why, and never gives you something that's only close. Such a schedule, like one with holidays, can still get [lines for a period](#lines-for-a-period), such as this year.
+
+## Getting lines
+Add the package to your project with `stet add PATH/TO/cronlines local/cronlines`. Then build a schedule, and call its `cron_lines`.
 
 ```stet
 import local/cronlines { Time, at, days, every, weekdays }
@@ -18,7 +21,45 @@ fn main() {
 30 1-22/3 * * * sync-mail
 refused: cron accepts either day field when both are restricted, but this schedule needs both to match: it fires at 09:00 on Friday 2034-01-13, but not on Sunday 2030-01-13 or Friday 2027-01-01
 ```
-demo/main.stet prints a longer crontab.
+
+The call returns a list of `Line`. Each prints as five fields, which use only numbers, `*`, lists, ranges and steps. The program in demo/main.stet prints a longer crontab.
+
+## Lines for a period
+Cron has no field for the year, so no lines can skip this year's holidays and stay right for ever. Instead, call `schedule.cron_lines_for(first, last)`. It gives lines that are exact from the first date through the last, and tells you when they go wrong.
+
+```stet
+import local/cronlines { Time, at, dates, weekdays, workdays }
+import time { Date }
+
+fn main() {
+  holidays = dates([Date { year: 2027, month: 12, day: 24 }])
+  schedule = at([Time(9)]).during(weekdays(workdays)).except(holidays)
+
+  first = Date { year: 2027, month: 1, day: 1 }
+  last = Date { year: 2027, month: 12, day: 31 }
+  answer = schedule.cron_lines_for(first, last)
+  Console.print("# {answer.comment()}")
+  for line in answer.lines { Console.print("{line} open-shop") }
+}
+```
+```
+# Before 2027-01-01 these lines last go wrong with an extra run at 2026-12-27 09:00, and after 2027-12-31 they first go wrong with an extra run at 2028-12-02 09:00.
+0 9 * 1-11 1-5 open-shop
+0 9 1-3,6-10,13-17,20-23,27-31 12 * open-shop
+```
+
+| In a `PeriodLines` | What it is |
+|-|-|
+| `lines` | The lines, for the period from `first` through `last`. |
+| `wrong_before` | The last minute before the period at which they're wrong. Install them after it. |
+| `wrong_after` | The first such minute after the period. Replace them before it. |
+| `comment()` | Both, as one sentence on one line. |
+
+Each wrong minute is a `WrongMinute`, with a `date`, a time `at`, and a `mistake` that's `:extra_run` or `:missed_run`. It's none if the lines are right back to the year 0, or on through 9999.
+
+A schedule that has lines for all time gets those, whatever the period. Otherwise lines that you forget stay tame: they only fire at a time of day in a month if the schedule does so in that month within the period. So a period with no runs gets no lines.
+
+A year or less always works. If no lines at all are exact over a longer period, the call fails with a `PeriodRefusal`. That prints as a sentence, and its `latest_last` is the latest last date that works with the same first date.
 
 ## Schedules
 A schedule is a set of minutes on the clock that cron runs by. Windows and days include every minute in them, so narrow a time or an interval with them: `every(15m).during(weekdays(workdays))`.
@@ -43,7 +84,12 @@ Two things may surprise you:
 
 An interval or a length that isn't a positive whole number of minutes fails with `InvalidDuration`. A run or a period whose last date is before its first fails with `ReversedDates`. Dates are `time.Date`s.
 
-`schedule.cron_lines()` returns a list of `Line`, each of which prints as five fields. They use only numbers, `*`, lists, ranges and steps. Both a schedule and a line have `fires_at(date, time)`.
+To ask about one minute, call `fires_at(date, time)` on a schedule or a line.
+
+## Before you install the lines
+- **A run may be skipped or repeated when the clock changes,** as it does for daylight saving. Times are those of cron's clock, and the lines aren't rewritten for that.
+- **When the clock goes forward, two lines may start the job at once.** By the `zone` package, two of the lines for `every(45m)` do so at 03:00 in New York on 2027-03-14. Running cron in UTC avoids both problems.
+- **A line with both day fields needs a cron that accepts either,** as crontab(5) says. `0 9 1 * 1` means the 1st and also Mondays. Lines for a period often use both, since that saves lines. If your scheduler rejects such a line or reads it differently, ask for [one day field on a line](#one-day-field-on-a-line).
 
 ## Refusals
 `cron_lines` fails with a `Refusal`, which prints as a sentence and holds the dates that show the problem.
@@ -55,49 +101,7 @@ An interval or a length that isn't a positive whole number of minutes fails with
 | `:depends_on_leap_year` | The last day of February |
 | `:no_year_field` | 2027-03-15, or every day except this year's change freeze |
 
-Only the minutes matter, and not how they were built. So `every(7h)` is expressed with weekdays, and `every(5h).plus(every(1h))` is `0 * * * *`. Dates that change nothing, such as a holiday on a Saturday, cause no refusal.
-
-### Which part is blamed
-Several intervals, dates or counts from a month's end may make one year differ from another. **The one that's blamed is the one that changes most nearly when the schedule does.**
-
-Take the time, month, day and weekday at which the problem first shows, and follow those through the years. A part's score is how often both it and the schedule switch between firing and not, as a share of how often either does. A tie goes to the part that has most of the schedule's switches over the whole day, then to the one with fewest in all, and then to the shorter interval. A part isn't scored if it's inside something that hides its switches. So two crews on alternate weeks aren't blamed for the one day that neither works.
-
-**The rule's limit** is that it only sees what changes together, and only on those dates. So it can blame a part that changes nothing, if that keeps step with the real cause there, or matches several causes better than any one of them does. `every(48h).during(every(14 * 24h))` blames the 2 days, since on Mondays those can't be told from the 14.
-
-## Lines for a period
-`schedule.cron_lines_for(first, last)` gives lines that are exact from the first date through the last.
-
-```stet
-import local/cronlines { Time, at, days_from_end }
-import time { Date }
-
-fn main() {
-  first = Date { year: 2025, month: 1, day: 1 }
-  last = Date { year: 2027, month: 12, day: 31 }
-  answer = at([Time(23)]).during(days_from_end([1])).cron_lines_for(first, last)
-  Console.print("# {answer.comment()}")
-  for line in answer.lines { Console.print("{line} close-books") }
-}
-```
-```
-# Before 2025-01-01 these lines last go wrong with a missed run at 2024-02-29 23:00, and after 2027-12-31 they first go wrong with an extra run at 2028-02-28 23:00.
-0 23 31 * * close-books
-0 23 28 2 * close-books
-0 23 30 4,6,9,11 * close-books
-```
-
-| In a `PeriodLines` | What it is |
-|-|-|
-| `lines` | The lines, for the period from `first` through `last`. |
-| `wrong_before` | The last minute before the period at which they're wrong. Install them after it. |
-| `wrong_after` | The first such minute after the period. Replace them before it. |
-| `comment()` | Both, as one sentence on one line. |
-
-Each of the two is a `WrongMinute`, with a `date`, a time `at`, and a `mistake` that's `:extra_run` or `:missed_run`. It's none if the lines are right back to the year 0, or on through 9999.
-
-A schedule that has lines for all time gets those, whatever the period. Otherwise lines that you forget stay tame: they only fire at a time of day in a month if the schedule does so in that month within the period. So a period with no runs gets no lines.
-
-A year or less always works. If no lines at all are exact over a longer period, the call fails with a `PeriodRefusal`. That prints as a sentence, and its `latest_last` is the latest last date that works with the same first date.
+Only the minutes matter, and not how they were built. So `every(7h)` is expressed with weekdays, and `every(5h).plus(every(1h))` is `0 * * * *`. Dates that change nothing, such as a holiday on a Saturday, cause no refusal. If several parts could be at fault, the refusal [blames one of them](#which-part-is-blamed).
 
 ## One day field on a line
 Some schedulers reject a line that restricts both the day of the month and the day of the week, or read it differently. With `:one_day_field`, every line has `*` in at least one of the two.
@@ -134,10 +138,6 @@ The option can get a schedule refused for all time, or for a longer period. You'
 
 Where the day fields are the problem, `cron_lines_with(:one_day_field)` fails with a `DayFieldRefusal`, which also takes the place of `:needs_both_day_fields`. It prints as a sentence and holds the dates that show the problem. The other three reasons are still a `Refusal`.
 
-## Before you install the lines
-- **A run may be skipped or repeated when the clock changes,** as it does for daylight saving. Times are those of cron's clock, and the lines aren't rewritten for that. Running cron in UTC avoids it.
-- **A line with both day fields needs a cron that accepts either,** as crontab(5) says. `0 9 1 * 1` means the 1st and also Mondays. Lines for a period often use both, since that saves lines. If your scheduler rejects such a line or reads it differently, ask for [one day field on a line](#one-day-field-on-a-line).
-
 ## What's proved
 These hold for every schedule, and every date from the year 0 to 9999.
 - **Each call gives the minutes that the table of schedules says,** and `Schedule.fires_at` agrees. That covers the defaults of `every`, and that `workdays` is Monday to Friday.
@@ -160,7 +160,8 @@ The proofs stop in these places:
 - They suppose that memory and time don't run out.
 - An hour, a minute or a day of the month has a ranged type, so passing one that's out of range is a panic in your own code.
 
-These are only tested:
+## What's only tested
+Tests check these on chosen and drawn schedules, but they aren't proved.
 - **No two lines differ in just one field,** and the lines come in the order that NOTES.md gives.
 - **There are few lines.** Whatever one line can say gets one. The smallest cases are compared with the fewest lines possible, and get at most one more. With `:one_day_field`, a year of 09:00 on workdays gets at most a line for each month with a holiday, and one more. Larger schedules are only held to the counts that they get today, and a period can get 7 lines where 5 would do.
 - **Holidays outside a calendar year add no lines to it,** if your rota is made only of times of day, weekdays and months. The exception is a list that itself leaves lines for all time, such as every February 29 from the year 0 to 9999.
@@ -168,6 +169,18 @@ These are only tested:
 - **[The rule for blame](#which-part-is-blamed) finds the real cause** where crews share out the work or one has a day off, where an interval is joined with its own multiple, and where dates that change nothing fall on a drift. It has the limit given there, and a schedule may have other causes too.
 
 ## Speed
-An ordinary schedule takes a few milliseconds, and one with different random times on every date about half a second. There's no limit on the number of parts, and the time grows in step with it: 1,000 take a tenth of a second, and 200,000 up to three minutes and 200 MB. A schedule that you use several times in another only counts once. The slow case is a schedule that hides several drifting intervals, as the `every(5h)` example hides one. Each day of the 10,000 years may then be checked against each part, which takes about 3 seconds for four parts, and half a minute for 900. A refusal that has 20,000 intervals to choose among takes 10 seconds.
+An ordinary schedule takes a few milliseconds, for all time or for a year. There's no limit on the number of parts, and 1,000 usually take about a tenth of a second. These cases are slow:
 
-A year's lines for workdays with 30 holidays take about 10 milliseconds, whether or not the holidays are past, and lines for 8,000 years about 35. A job that runs in every minute of the day takes about 70. Each year in which a schedule names a date is checked against each part. So put many dates in one list: all 3.6 million take half a second that way, while 1,000 separate parts in 1,000 different years take 5 seconds. With `:one_day_field`, a period whose usual lines won't do is fitted twice, which takes about 15 milliseconds for an ordinary year, and half a minute for 100,000 parts.
+- **The time doesn't always grow in step with the parts.** A schedule that was reused in each of 8,000 changes took 19 seconds for a year, against 0.4 for 1,000.
+- **Drifting intervals that ended long ago make a period slow.** Thirty past runs, each with its own interval and in its own year, took about 50 seconds for 2027.
+- **Hiding several drifting intervals can take seconds.** `every(5h).plus(every(1h))` hides one. With several, each day of the 10,000 years may be checked against each part.
+- **Dates in many separate parts are slower than one list.** A thousand parts in different years take about 5 seconds, so put your holidays in one call of `dates`.
+
+## Which part is blamed
+Several intervals, dates or counts from a month's end may make one year differ from another. **The one that's blamed is the one that changes most nearly when the schedule does.**
+
+Take the time, month, day and weekday at which the problem first shows, and follow those through the years. A part's score is how often both it and the schedule switch between firing and not, as a share of how often either does. A part isn't scored if it's inside something that hides its switches. So two crews on alternate weeks aren't blamed for the one day that neither works.
+
+A tie goes to the part that has most of the schedule's switches over the whole day, and then to the one with fewest in all. After that, dates and counts from a month's end come before intervals, since they're easier to see in the refusal, and a shorter interval comes before a longer one.
+
+**The rule's limit** is that it only sees what changes together, and only on those dates. So it can blame a part that changes nothing, if that keeps step with the real cause there, or matches several causes better than any one of them does. `every(48h).during(every(14 * 24h))` blames the 2 days, since on Mondays those can't be told from the 14.

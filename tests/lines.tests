@@ -5,6 +5,7 @@ import cronlines {
   every_other_week, months, repeating, weekdays, weekly_between, workdays, yearly,
 }
 import time { Date }
+import zone
 import ./examples { friday_the_13th, the_1st_and_mondays, twice_a_month_and_mondays }
 import ./helpers { date, texts }
 
@@ -75,6 +76,14 @@ test "a clash that the rest of the schedule covers isn't refused" {
 test "every ninety minutes takes two lines" {
   expect texts(every(90m)) == ["0 */3 * * *", "30 1-22/3 * * *"]
   expect texts(every(90m, through: Time(9, 15))) == ["15 */3 * * *", "45 1-22/3 * * *"]
+}
+
+// This is the warning that README.md gives.
+test "two lines can start the job at once when the clock goes forward" {
+  new_york = zone.parse_posix("EST5EDT,M3.2.0,M11.1.0") else panic("not a zone")
+  jump = date("2027-03-14").start_of_day() + 7h  // The clock there goes from 02:00 to 03:00.
+  crons = texts(every(45m)).map(line => zone.parse_cron(line))
+  expect crons.count(cron => cron.next(new_york, jump - 1m) == jump) == 2
 }
 
 test "an interval that divides an hour or a day takes one line" {
