@@ -66,10 +66,6 @@ spec fn hold_every_crossing(products: [Product]) -> Bool {
   }
 }
 
-spec fn Way.keeps_to_one_field(self, samples: TimesByDate) -> Bool {
-  @pooling is :by_one_field and can_be_fitted(samples, :one_day_field)
-}
-
 // Days are chosen for one time of day at a time, and what's best for each may keep the times from
 // sharing lines. So this tries each way of choosing, and returns the first that merges to fewest.
 pub fn fewest_products(samples: TimesByDate, fields: DayFields) -> List<Product> {
@@ -90,16 +86,12 @@ fn products(samples: TimesByDate, way: Way) -> List<Product> {
   claim is_fit(result, samples)
   claim if way.keeps_to_one_field(samples) { hold_every_crossing(result) }
 
-  // Most times of day have no runs, and it's much quicker to pass over those.
   with_runs = run_times(samples)
 
   // With `List.filled_by` here, no lemma could call `cron_lines_for`.
   var by_minute = List<[Days; 13]>()
   for minute in 0..minutes_per_day {
-    now = Time(minute / 60, minute % 60)
-    by_minute.push(
-      if with_runs.has(now) { days_by_month(samples, now, way) } else { [Days {}; 13] }
-    )
+    by_minute.push(days_by_month(samples, with_runs, Time(minute / 60, minute % 60), way))
   }
 
   var found = List<Product>()
@@ -128,13 +120,17 @@ fn run_times(samples: TimesByDate) -> Times {
 
 // Chooses the days of each month on which to fire at this time. Months that get the same days can
 // share a line, so their needs are pooled wherever they can all be met.
-fn days_by_month(samples: TimesByDate, at: Time, way: Way) -> [Days; 13] {
+fn days_by_month(samples: TimesByDate, with_runs: Times, at: Time, way: Way) -> [Days; 13] {
   proved require are_reachable(samples)
+  proved require with_runs.has(at) == any _, times in samples { times.has(at) }
 
   spec keeps_to_one = way.keeps_to_one_field(samples)
   claim every date, times in samples { result[date.month].has(date) == times.has(at) }
   claim every month, days in result { days == Days {} or has_run_in(samples, month, at) }
   claim every days in result { not (keeps_to_one and days.uses_both_fields()) }
+
+  // Most times of day have no runs, and this is much quicker for those.
+  if not with_runs.has(at) { return [Days {}; 13] }
 
   var by_month: NeedsByMonth = needs_by_month(samples, at)
   prove every month in 0..13 {
@@ -143,7 +139,6 @@ fn days_by_month(samples: TimesByDate, at: Time, way: Way) -> [Days; 13] {
     one_field_meets_the_needs(by_month[month], samples, month, at)
   }
 
-  spec own = by_month
   if way.prefers is :weekdays { keep_to_weekdays(edit by_month) }
 
   // Two day fields can join months by coincidence, which would keep them out of a larger pool.

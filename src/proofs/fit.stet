@@ -47,3 +47,7 @@ proof fn one_field_meets_the_needs(needs: Needs, samples: TimesByDate, month: In
 
   claim if one_field_reaches(samples, month, at) { needs.can_be_met_by_one_field() }
 }
+
+spec fn Way.keeps_to_one_field(self, samples: TimesByDate) -> Bool {
+  @pooling is :by_one_field and can_be_fitted(samples, :one_day_field)
+}
