@@ -162,7 +162,8 @@ fn keep_to_weekdays(edit by_month: NeedsByMonth) {
   }
 }
 
-fn pool_all(edit by_month: NeedsByMonth, pooling: Pooling) {
+// This and `pool` are inline because they may run for every minute of the day.
+inline fn pool_all(edit by_month: NeedsByMonth, pooling: Pooling) {
   claim can_stand_for(by_month, old by_month)
   claim if use_one_field(old by_month) and pooling is :by_one_field { use_one_field(by_month) }
 
@@ -173,7 +174,12 @@ fn pool_all(edit by_month: NeedsByMonth, pooling: Pooling) {
 
 // Gives two months, and those already pooled with them, the same needs, if some days can meet
 // those.
-fn pool(edit by_month: NeedsByMonth, one: MonthNumber, other: MonthNumber, pooling: Pooling) {
+inline fn pool(
+  edit by_month: NeedsByMonth,
+  one: MonthNumber,
+  other: MonthNumber,
+  pooling: Pooling,
+) {
   claim can_stand_for(by_month, old by_month)
   claim if use_one_field(old by_month) and pooling is :by_one_field { use_one_field(by_month) }
 

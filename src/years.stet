@@ -33,7 +33,7 @@ pub fn YearKinds.of(rule: Rule) -> YearKinds {
   YearKinds { intervals: intervals.keys(), named_years: rule.named_years() }
 }
 
-pub fn YearKinds.kind(self, year: Year) -> YearKind {
+pub inline fn YearKinds.kind(self, year: Year) -> YearKind {
   start = Date { year, month: 1, day: 1 }.day_number() * minutes_per_day
   YearKind {
     february_days: time.days_in_month(year, 2),
